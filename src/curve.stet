@@ -1,0 +1,146 @@
+// Makes a curve that rises in theory rise in floating point too, and finds where it crosses a
+// threshold.
+//
+// The C library rounds its answers, so a slightly larger input can get a slightly smaller score.
+// To rule that out, an input is found by a binary search over all the finite floats. Its score is
+// kept at or above each landmark that the search passes on the left, and at or below each on the
+// right. Two inputs part ways at some landmark, which then lies between their scores.
+import ./normal_tail { Surprise }
+
+// A finite float's place in the order of all floats.
+type Rank = u64 where lowest <= it <= highest
+
+const lowest: u64 = F64.min_value().ordered_bits()
+const highest: u64 = F64.max_value().ordered_bits()
+
+pub type Finite = F64 where F64.min_value() <= it <= F64.max_value()
+
+// -0.0 gets the rank of 0.0, which it equals.
+fn rank(x: Finite) -> Rank {
+  if x == 0.0 { 1 << 63 } else { x.ordered_bits() }
+}
+
+fn middle(low: Rank, high: Rank) -> Rank {
+  require low < high
+
+  claim low < result <= high
+
+  high - (high - low) / 2
+}
+
+// Returns `curve(x)`, corrected wherever the curve dips.
+pub fn rising(curve: fn(F64) -> Surprise, x: Finite) -> Surprise {
+  claim result == bracketed(curve, rank(x), lowest, highest)
+
+  at = rank(x)
+  var low: Rank = lowest, high: Rank = highest
+  var floor: Surprise = 0.0, ceiling: Surprise = F64.infinity()
+  while low < high {
+    invariant low <= at <= high and floor <= ceiling
+    invariant bracketed(curve, at, lowest, highest)
+      == bracketed(curve, at, low, high).clamp(floor, ceiling)
+
+    landmark = middle(low, high)
+    score = curve(F64.from_ordered_bits(landmark)).clamp(floor, ceiling)
+    if at < landmark {
+      high = landmark - 1
+      ceiling = score
+    } else {
+      low = landmark
+      floor = score
+    }
+  }
+
+  curve(F64.from_ordered_bits(low)).clamp(floor, ceiling)
+}
+
+// Returns the least x at which `rising` reaches the threshold, or infinity if it never does.
+pub fn crossing(curve: fn(F64) -> Surprise, threshold: Surprise) -> F64 {
+  claim every x: Finite {
+    (x >= result) == (bracketed(curve, rank(x), lowest, highest) >= threshold)
+  }
+
+  first = first_rank_reaching(curve, threshold)
+  prove every x: Finite { (x >= F64.from_ordered_bits(first)) == (rank(x) >= first) } by {
+    ranks_are_ordered(x, first)
+  }
+
+  F64.from_ordered_bits(first)
+}
+
+proof fn ranks_are_ordered(x: Finite, other: u64) {
+  require lowest <= other <= highest + 1
+
+  claim (x >= F64.from_ordered_bits(other)) == (rank(x) >= other)
+}
+
+// This has to pass the same landmarks as `rising`.
+fn first_rank_reaching(curve: fn(F64) -> Surprise, threshold: Surprise) -> u64 {
+  claim lowest <= result <= highest + 1
+  claim every at: Rank {
+    (at >= result) == (bracketed(curve, at, lowest, highest) >= threshold)
+  }
+
+  var low: Rank = lowest, high: Rank = highest
+  while low < high {
+    invariant low <= high
+    invariant every at: Rank {
+      (bracketed(curve, at, lowest, highest) >= threshold)
+        == (at > high or (at >= low and bracketed(curve, at, low, high) >= threshold))
+    }
+
+    landmark = middle(low, high)
+    if curve(F64.from_ordered_bits(landmark)) >= threshold {
+      high = landmark - 1
+    } else {
+      low = landmark
+    }
+  }
+
+  if curve(F64.from_ordered_bits(low)) >= threshold { low } else { low + 1 }
+}
+
+// The corrected score of the float at this rank, among those from `low` to `high`.
+spec fn bracketed(curve: fn(F64) -> Surprise, at: Rank, low: Rank, high: Rank) -> Surprise {
+  decreases high - low
+
+  if low >= high { return curve(F64.from_ordered_bits(low)) }
+  landmark = middle(low, high)
+  score = curve(F64.from_ordered_bits(landmark))
+  if at < landmark {
+    min(bracketed(curve, at, low, landmark - 1), score)
+  } else {
+    max(bracketed(curve, at, landmark, high), score)
+  }
+}
+
+proof fn bracketed_never_falls(
+  curve: fn(F64) -> Surprise,
+  a: Rank,
+  b: Rank,
+  low: Rank,
+  high: Rank,
+) {
+  require low <= a <= b <= high
+  decreases high - low
+
+  claim bracketed(curve, a, low, high) <= bracketed(curve, b, low, high)
+
+  if low < high {
+    landmark = middle(low, high)
+    if b < landmark { bracketed_never_falls(curve, a, b, low, landmark - 1) }
+    if a >= landmark { bracketed_never_falls(curve, a, b, landmark, high) }
+  }
+}
+
+pub proof fn rising_never_falls(curve: fn(F64) -> Surprise, a: Finite, b: Finite) {
+  require a <= b
+
+  claim rising(curve, a) <= rising(curve, b)
+
+  bracketed_never_falls(curve, rank(a), rank(b), lowest, highest)
+}
+
+pub proof fn crossing_is_exact(curve: fn(F64) -> Surprise, threshold: Surprise, x: Finite) {
+  claim (x >= crossing(curve, threshold)) == (rising(curve, x) >= threshold)
+}
