@@ -1,0 +1,94 @@
+// What a detector expects of the next heartbeat, going only by the ones that it has heard.
+import ./trace { Period, Tick, max_tick }
+
+const ln_10 = 2.302585092994046
+
+// How many of the latest gaps between heartbeats an adaptive detector remembers.
+pub type Window = Int where it >= 2
+
+pub type Model =
+  | fixed                // It learns nothing.
+  | exponential(Window)  // It learns the mean gap.
+  | normal(Window)       // It learns the gaps' mean and standard deviation.
+
+// What a detector is told before it hears anything.
+pub data Tuning {
+  interval: Period,
+
+  // Without this, a machine that has been perfectly regular would be accused for one late tick.
+  min_deviation: Period,
+}
+
+pub fn default_min_deviation(interval: Period) -> Period { max(interval / 20, 1) }
+
+// A silence is measured from `center`, in units of `scale`.
+pub data Forecast { center: F64, scale: F64 } where 0.0 <= center <= 1e17, 1.0 <= scale <= 1e17
+
+pub fn Forecast.lateness(self, silence: Tick) -> F64 { (F64(silence) - @center) / @scale }
+
+pub proof fn lateness_never_falls(forecast: Forecast, earlier: Tick, later: Tick) {
+  require earlier <= later
+
+  claim forecast.lateness(earlier) <= forecast.lateness(later)
+}
+
+// The longest gap is a guessed one, of an interval and a quarter.
+type Gap = Int where 1 <= it <= max_tick + max_tick / 4
+
+// The latest gaps. Their sums are exact, so a long gap leaves no error behind once it's forgotten.
+type History { gaps: Deque<Gap> = Deque(), sum: i128 = 0, sum_of_squares: i128 = 0 }
+
+fn History.add(edit self, gap: Gap, window: Window) {
+  @gaps.push_back(gap)
+  @sum += gap
+  @sum_of_squares += square(gap)
+  if @gaps.size > window and @gaps.pop_front() is some(oldest) {
+    @sum -= oldest
+    @sum_of_squares -= square(oldest)
+  }
+}
+
+fn square(n: i128) -> i128 { n * n }
+
+fn History.mean(self) -> F64 { F64(@sum) / F64(@gaps.size) }
+
+// Spread is measured in integers from the mean's whole part, and then corrected for its fraction.
+// In floats, a small spread around a large mean would be lost to rounding.
+fn History.deviation(self) -> F64 {
+  count = @gaps.size
+  whole = @sum / count
+  spread = @sum_of_squares - 2 * whole * @sum + count * square(whole)
+  fraction = F64(@sum % count) / F64(count)
+  (F64(spread) / F64(count) - fraction * fraction).sqrt()
+}
+
+pub type Forecaster { model: Model, min_deviation: Period, history: History }
+
+// An adaptive forecaster starts from two guessed gaps, a quarter of an interval to either side of
+// it, which are forgotten like any others.
+pub fn Forecaster.new(model: Model, tuning: Tuning) -> Forecaster {
+  var forecaster = Forecaster { model, min_deviation: tuning.min_deviation, history: History {} }
+  forecaster.learn(tuning.interval - tuning.interval / 4)
+  forecaster.learn(tuning.interval + tuning.interval / 4)
+  forecaster
+}
+
+pub fn Forecaster.learn(edit self, gap: Gap) {
+  match @model {
+    :fixed => {}
+    :exponential(window) | :normal(window) => @history.add(gap, window)
+  }
+}
+
+pub fn Forecaster.forecast(self) -> Forecast {
+  match @model {
+    :fixed => Forecast { center: 0.0, scale: 1.0 }
+
+    // With this scale, lateness is -log10 of exp(-silence / mean), and can't underflow.
+    :exponential(_) => Forecast { center: 0.0, scale: @history.mean() * ln_10 }
+    :normal(_) => Forecast {
+      center: @history.mean(),
+      scale: max(@history.deviation(), F64(@min_deviation)),
+    }
+  }
+}
