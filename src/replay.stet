@@ -1,0 +1,143 @@
+// Plays one machine's heartbeats to a detector. Nothing here is told of a crash.
+import ./detector { Detector }
+import ./forecast { Forecast, Forecaster, lateness_never_falls }
+import ./trace { Beats, Period, Tick }
+
+// The ticks from one heartbeat up to the next. A heartbeat is heard before its tick is judged.
+pub data Silence {
+  since: Tick,
+  last_tick: Tick,
+  is_broken: Bool,  // It's false for the silence that's still going on when the trace ends.
+  expected: Forecast,
+} where since <= last_tick
+
+// An alarm stands until the next heartbeat clears it.
+pub data Alarm { last_heard: Tick, raised: Tick, cleared: Tick? }
+
+pub fn alarms(detector: Detector, beats: Beats, end: Tick) -> List<Alarm> {
+  require beats[beats.size - 1] <= end
+
+  // No machine is accused of a silence that it has already broken, or outside the trace.
+  claim every alarm in result {
+    any i in 0..beats.size {
+      beats[i] == alarm.last_heard
+        and beats[i] <= alarm.raised
+        and if i + 1 < beats.size { alarm.raised < beats[i + 1] } else { alarm.raised <= end }
+    }
+  }
+
+  silences(detector.untrained, beats, end).filter_map(silence => silence.alarm(detector.cutoff))
+}
+
+// Returns the silence that follows each heartbeat.
+pub fn silences(untrained: Forecaster, beats: Beats, end: Tick) -> List<Silence> {
+  require beats[beats.size - 1] <= end
+
+  claim result.size == beats.size
+  claim every i in 0..beats.size { follows_beat(result[i], untrained, beats, i, end) }
+
+  var forecaster = untrained, found = List<Silence>()
+  for i, since in beats {
+    invariant found.size == i and identical(forecaster, trained(untrained, beats[..i]))
+    invariant every k in 0..i { follows_beat(found[k], untrained, beats, k, end) }
+
+    if i > 0 { forecaster.learn(since - beats[i - 1]) }
+    is_broken = i + 1 < beats.size
+    last_tick = if is_broken { beats[i + 1] - 1 } else { end }
+    found.push(Silence { since, last_tick, is_broken, expected: forecaster.forecast() })
+  }
+
+  found
+}
+
+// Returns the alarm that's raised in this silence, if its lateness ever reaches the cutoff.
+pub fn Silence.alarm(self, cutoff: F64) -> Alarm? {
+  claim (result is none) == every tick in @since..=@last_tick { not @reaches(cutoff, tick) }
+  claim if result is some(alarm) {
+    @since <= alarm.raised <= @last_tick
+      and @reaches(cutoff, alarm.raised)
+      and every tick in @since..alarm.raised { not @reaches(cutoff, tick) }
+  }
+
+  claim if result is some(alarm) {
+    alarm.last_heard == @since
+      and (alarm.cleared is not none) == @is_broken
+      and if alarm.cleared is some(tick) { tick == @last_tick + 1 }
+  }
+
+  prove every a in @since..=@last_tick {
+    every b in a..=@last_tick {
+      if @reaches(cutoff, a) { @reaches(cutoff, b) }
+    }
+  } by {
+    lateness_never_falls(@expected, a - @since, b - @since)
+  }
+
+  if not @reaches(cutoff, @last_tick) { return none }
+
+  var low: Tick = @since, high: Tick = @last_tick
+  while low < high {
+    invariant @since <= low <= high <= @last_tick and @reaches(cutoff, high)
+    invariant low == @since or not @reaches(cutoff, low - 1)
+
+    middle = low + (high - low) / 2
+    if @reaches(cutoff, middle) { high = middle } else { low = middle + 1 }
+  }
+
+  Alarm { last_heard: @since, raised: low, cleared: if @is_broken { @last_tick + 1 } else { none } }
+}
+
+pub fn Silence.reaches(self, cutoff: F64, tick: Tick) -> Bool {
+  require @since <= tick
+
+  @expected.lateness(tick - @since) >= cutoff
+}
+
+// Two machines whose heartbeats have been the same so far get the same forecast, whatever comes
+// next.
+pub proof fn future_is_unseen(
+  untrained: Forecaster,
+  beats: Beats,
+  end: Tick,
+  other: Beats,
+  other_end: Tick,
+  i: Int,
+) {
+  require 0 <= i < min(beats.size, other.size), beats[..i + 1] == other[..i + 1]
+  require beats[beats.size - 1] <= end, other[other.size - 1] <= other_end
+
+  claim if silences(untrained, beats, end) returns ours
+      and silences(untrained, other, other_end) returns theirs {
+    identical(ours[i].expected, theirs[i].expected)
+  }
+}
+
+// The silence runs from heartbeat i to just before the next, and its forecast comes from the
+// heartbeats up to i alone.
+spec fn follows_beat(
+  silence: Silence,
+  untrained: Forecaster,
+  beats: Beats,
+  i: Int,
+  end: Tick,
+) -> Bool {
+  0 <= i < beats.size
+    and silence.since == beats[i]
+    and silence.is_broken == (i + 1 < beats.size)
+    and silence.last_tick == (if silence.is_broken { beats[i + 1] - 1 } else { end })
+    and identical(silence.expected, trained(untrained, beats[..i + 1]).forecast())
+}
+
+// The forecaster after it has heard these heartbeats.
+spec fn trained(untrained: Forecaster, heard: [Tick]) -> Forecaster {
+  if heard.size < 2 { return untrained }
+  before = trained(untrained, heard[..heard.size - 1])
+  gap = heard[heard.size - 1] - heard[heard.size - 2]
+  if gap > 0 { with_gap(before, gap) } else { before }
+}
+
+fn with_gap(forecaster: Forecaster, gap: Period) -> Forecaster {
+  var next = forecaster
+  next.learn(gap)
+  next
+}
