@@ -15,10 +15,12 @@ pub data Judgment {
 // How one detector did on a whole trace.
 pub data Score {
   setting: Setting,
-  false_alarms: Int,
-  wrong_ticks: i128,
-  missed: Int,
-  delays: List<Tick>,  // There's one for each crash that was detected.
+  false_alarms: Int = 0,
+  wrong_ticks: i128 = 0,
+  missed: Int = 0,
+  detected: Int = 0,
+  total_delay: i128 = 0,
+  worst_delay: Tick = 0,
 }
 
 pub fn is_false(alarm: Alarm, crash: Tick?) -> Bool {
@@ -72,17 +74,23 @@ pub fn score(detector: Detector, trace: Trace) -> Score {
 fn total(setting: Setting, judgments: [Judgment]) -> Score {
   claim result.false_alarms == judgments.sum(judgment => judgment.false_alarms)
   claim result.missed == judgments.count(judgment => judgment.fate is :missed)
-  claim result.missed + result.delays.size
+  claim result.missed + result.detected
     == judgments.count(judgment => judgment.fate is not :survived)
+  claim result.total_delay
+    == judgments.sum(judgment => if judgment.fate is :detected(delay) { Int(delay) } else { 0 })
 
-  var sum = Score { setting, false_alarms: 0, wrong_ticks: 0, missed: 0, delays: [] }
+  var sum = Score { setting }
   for judgment in judgments {
     sum.false_alarms += judgment.false_alarms
     sum.wrong_ticks += judgment.wrong_ticks
     match judgment.fate {
       :survived => {}
       :missed => sum.missed += 1
-      :detected(delay) => sum.delays.push(delay)
+      :detected(delay) => {
+        sum.detected += 1
+        sum.total_delay += delay
+        sum.worst_delay = max(sum.worst_delay, delay)
+      }
     }
   }
 

@@ -49,7 +49,9 @@ test "a score adds up every machine" {
     false_alarms: 2,
     wrong_ticks: 10,
     missed: 1,
-    delays: [7, 20],
+    detected: 2,
+    total_delay: 7 + 20,
+    worst_delay: 20,
   }
 
   expect healthy_ticks(sample) == 31 + 18 + 1 + 0
