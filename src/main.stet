@@ -3,20 +3,34 @@ import cli
 import io
 import system
 import ./alarm_report
+import ./comparison
 import ./detector { Detector, Setting }
 import ./forecast { Tuning }
+import ./judge
+import ./ranking { Allowance }
 import ./trace { InvalidTrace, Period, Trace }
 
 // Replays heartbeat traces through failure detectors. A TRACE is a file, or - for standard input.
 // A SETTING is fixed:TICKS, normal:PHI[:WINDOW] or exponential:PHI[:WINDOW].
 type Command =
-  | alarms(trace: cli.FileOrDash, setting: Setting, Alarms)  // list one setting's alarms
+  | compare(trace: cli.FileOrDash, setting: List<Setting>, Compare)  // find the best setting
+  | alarms(trace: cli.FileOrDash, setting: Setting, Alarms)          // list one setting's alarms
+
+data Compare {
+  allow: Allowance = 0,    // how many false alarms the best setting may raise
+  min_deviation: Period?,  // the least deviation that a normal detector assumes (interval / 20)
+}
 
 data Alarms {
   min_deviation: Period?,  // the least deviation that a normal detector assumes (interval / 20)
 }
 
 Command is cli.Cli
+
+Compare is cli.Cli {
+  allow as "--allow N", min_deviation as "--min-deviation TICKS"
+}
+
 Alarms is cli.Cli { min_deviation as "--min-deviation TICKS" }
 
 // The ways that a run can fail. Each one holds the message for the user.
@@ -43,12 +57,20 @@ fn print(text: Str) {
   }
 }
 
+fn compare(trace: Trace, chosen: List<Setting>, options: Compare) {
+  settings = if chosen.is_empty() { ranking.default_settings(trace.interval) } else { chosen }
+  common = tuning(trace, options.min_deviation)
+  scores = settings.map(setting => judge.score(Detector.new(setting, common), trace))
+  print(comparison.render(trace, scores, options.allow))
+}
+
 fn list_alarms(trace: Trace, setting: Setting, options: Alarms) {
   print(alarm_report.render(Detector.new(setting, tuning(trace, options.min_deviation)), trace))
 }
 
 fn run(command: Command) {
   match command {
+    :compare(file, settings, options) => compare(read_trace(file), settings, options)
     :alarms(file, setting, options) => list_alarms(read_trace(file), setting, options)
   }
 }

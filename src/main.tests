@@ -57,6 +57,54 @@ test "a larger least deviation makes a normal detector more patient" with scenar
   })
 }
 
+test "compare shows the trade, and names the best setting" with scenarios {
+  with_tool(() => {
+    expect run_command("compare in fixed:90 fixed:150 fixed:250 exponential:1 fixed:1600")
+      == printed("""
+        2 machines, 25 heartbeats and 1 crash, up to tick 2000.
+
+                        false     time   missed   mean  worst
+        setting        alarms  accused  crashes  delay  delay       jumpy|slow
+        fixed:90           22   13.99%        0   60.0     60  !!!!!!!!!!|###         over allowance
+        fixed:150           1    2.88%        0  120.0    120         !!!|######      over allowance
+        fixed:250           0       0%        0  220.0    220            |##########
+        exponential:1       0       0%        0  201.0    201            |##########  <- best
+        fixed:1600          0       0%        1      -      -            |            missed a crash
+
+        Allowance: 0 false alarms.
+        Best tested: exponential:1, with 0 false alarms and a mean delay of 201.0 ticks.
+        """)
+  })
+}
+
+fn last_line(arguments: Str, input: Str = "") -> Text {
+  run = run_command(arguments, input: input)
+  expect run.exit_code == 0
+  run.stdout.lines().last() else panic("nothing was printed")
+}
+
+test "compare goes by the allowance, and has settings of its own" with scenarios {
+  with_tool(() => {
+    expect last_line("compare in fixed:90 fixed:150 fixed:250 --allow 1")
+      == "Best tested: fixed:150, with 1 false alarm and a mean delay of 120.0 ticks."
+
+    // web's pause reaches a surprise of 13.6. For db, 16 is 8.22 deviations of 14.4 past 100.
+    expect last_line("compare in")
+      == "Best tested: normal:16, with 0 false alarms and a mean delay of 189.0 ticks."
+    expect last_line("compare in normal:3:2 --min-deviation 40")
+      == "Best tested: normal:3:2, with 0 false alarms and a mean delay of 194.0 ticks."
+    expect run_command("compare in --allow -1").exit_code == 2
+  })
+}
+
+test "compare says why no setting is best" with scenarios {
+  with_tool(() => {
+    expect last_line("compare in fixed:90").contains("each one is over the allowance")
+    expect last_line("compare in fixed:90 fixed:1600").contains("missed a crash")
+    expect last_line("compare -", "interval 5\nend 0\nbeat a 0").contains("no machine crashed")
+  })
+}
+
 fn refused(exit_code: u8, message: Str) -> CommandResult {
   CommandResult { exit_code, stderr: "suspicion: {message}\n" }
 }

@@ -1,0 +1,112 @@
+// Shows several settings' scores side by side, and names the best.
+import unicode
+import ./judge { Score }
+import ./ranking { Allowance }
+import ./trace { Trace }
+
+const bar_width = 10
+
+pub fn render(trace: Trace, scores: [Score], allowance: Allowance) -> Text {
+  crashes = trace.machines.count(machine => machine.crash is not none)
+  best = if crashes == 0 { none } else { ranking.best(scores, allowance) }
+  healthy_ticks = judge.healthy_ticks(trace)
+  chart = Chart.new(scores)
+
+  var rows: List<List<Text>> = [
+    ["", "false", "time", "missed", "mean", "worst"],
+    ["setting", "alarms", "accused", "crashes", "delay", "delay", chart_heading],
+  ]
+  for at, score in scores {
+    rows.push([
+      "{score.setting}",
+      "{score.false_alarms}",
+      percentage(score.wrong_ticks, healthy_ticks),
+      "{score.missed}",
+      mean_delay(score)?.to_fixed(1) else "-",
+      if score.detected > 0 { "{score.worst_delay}" } else { "-" },
+      chart.bars(score),
+      if best == at { "<- best" } else { remark(score, allowance) },
+    ])
+  }
+
+  body = unicode.format_table(rows, [:left, :right, :right, :right, :right, :right])
+  outcome = if best is some(at) {
+    recommendation(scores[at])
+  } else {
+    why_none_is_best(scores, allowance, crashes)
+  }
+
+  "{summary(trace, crashes)}\n\n{body}\nAllowance: {count_false_alarms(allowance)}.\n{outcome}\n"
+}
+
+fn summary(trace: Trace, crashes: Int) -> Text {
+  machines = trace.machines.size.with_noun("machine", "machines")
+  beats = trace.machines.sum(machine => machine.beats.size).with_noun("heartbeat", "heartbeats")
+  "{machines}, {beats} and {crashes.with_noun("crash", "crashes")}, up to tick {trace.end}."
+}
+
+fn count_false_alarms(count: Int) -> Text { count.with_noun("false alarm", "false alarms") }
+
+fn mean_delay(score: Score) -> F64? {
+  if score.detected > 0 { F64(score.total_delay) / F64(score.detected) } else { none }
+}
+
+// A mistake, however brief, never shows as zero.
+fn percentage(part: i128, whole: i128) -> Text {
+  if part == 0 { return "0%" }
+  percent = 100.0 * F64(part) / F64(whole)
+  if percent < 0.01 { "<0.01%" } else { "{percent.to_fixed(2)}%" }
+}
+
+fn remark(score: Score, allowance: Allowance) -> Str {
+  objection = ranking.objection(score, allowance) else return ""
+  match objection {
+    :too_many_false_alarms => "over allowance"
+    :missed_a_crash => "missed a crash"
+  }
+}
+
+fn recommendation(score: Score) -> Text {
+  delay = mean_delay(score) else panic("the best setting detects every crash")
+  "Best tested: {score.setting}, with {count_false_alarms(score.false_alarms)}"
+    + " and a mean delay of {delay.to_fixed(1)} ticks."
+}
+
+fn why_none_is_best(scores: [Score], allowance: Allowance, crashes: Int) -> Text {
+  reason = if crashes == 0 {
+    "no machine crashed, so there are no delays to compare"
+  } else if scores.all(score => score.false_alarms > allowance) {
+    "each one is over the allowance. Try higher thresholds, or a larger --allow"
+  } else {
+    "each one within the allowance missed a crash. Try a longer trace"
+  }
+
+  "No setting is best: {reason}."
+}
+
+const chart_heading = "jumpy".pad_start(bar_width) + "|slow"
+
+// False alarms grow to the left, on a log scale since they span thousands, and delay to the right.
+type Chart { most_false_alarms: F64, longest_delay: F64 }
+
+fn Chart.new(scores: [Score]) -> Chart {
+  var chart = Chart { most_false_alarms: 0.0, longest_delay: 0.0 }
+  for score in scores {
+    chart.most_false_alarms = max(chart.most_false_alarms, F64(score.false_alarms))
+    if mean_delay(score) is some(delay) { chart.longest_delay = max(chart.longest_delay, delay) }
+  }
+
+  chart
+}
+
+fn Chart.bars(self, score: Score) -> Text {
+  jumpy = bar("!", F64(score.false_alarms).log1p(), @most_false_alarms.log1p())
+  slow = if mean_delay(score) is some(delay) { bar("#", delay, @longest_delay) } else { "" }
+  "{jumpy.pad_start(bar_width)}|{slow}"
+}
+
+// Rounding up leaves a bar empty only for zero.
+fn bar(mark: Str, value: F64, largest: F64) -> Text {
+  if value == 0.0 { return "" }
+  mark.repeat((value / largest * F64(bar_width)).ceil().to_int_clamped(1, bar_width))
+}
