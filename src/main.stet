@@ -7,12 +7,14 @@ import ./comparison
 import ./detector { Detector, Setting }
 import ./forecast { Tuning }
 import ./judge
+import ./practice { Recipe }
 import ./ranking { Allowance }
 import ./trace { InvalidTrace, Period, Trace }
 
 // Replays heartbeat traces through failure detectors. A TRACE is a file, or - for standard input.
 // A SETTING is fixed:TICKS, normal:PHI[:WINDOW] or exponential:PHI[:WINDOW].
 type Command =
+  | generate(Recipe)                                                 // print a practice trace
   | compare(trace: cli.FileOrDash, setting: List<Setting>, Compare)  // find the best setting
   | alarms(trace: cli.FileOrDash, setting: Setting, Alarms)          // list one setting's alarms
 
@@ -51,11 +53,13 @@ fn tuning(trace: Trace, min_deviation: Period?) -> Tuning {
   }
 }
 
-fn print(text: Str) {
-  io.with_stdout(add => add(text)) catch e {
+fn print_with(write: fn(fn([u8]) fails io.Error) fails io.Error) {
+  io.with_stdout(write) catch e {
     fail Failure.write_failed("the output is incomplete: {e.text()}")
   }
 }
+
+fn print(text: Str) { print_with(add => add(text)) }
 
 fn compare(trace: Trace, chosen: List<Setting>, options: Compare) {
   settings = if chosen.is_empty() { ranking.default_settings(trace.interval) } else { chosen }
@@ -70,6 +74,7 @@ fn list_alarms(trace: Trace, setting: Setting, options: Alarms) {
 
 fn run(command: Command) {
   match command {
+    :generate(recipe) => print_with(add => practice.write(recipe, add))
     :compare(file, settings, options) => compare(read_trace(file), settings, options)
     :alarms(file, setting, options) => list_alarms(read_trace(file), setting, options)
   }

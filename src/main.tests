@@ -105,6 +105,16 @@ test "compare says why no setting is best" with scenarios {
   })
 }
 
+test "a generated trace can be compared" with scenarios {
+  with_tool(() => {
+    generated = run_command("generate --machines 2 --duration 50000 --jitter 0 --pauses 0")
+    expect last_line("compare - fixed:999 fixed:1000 fixed:1001", generated.stdout)
+      .starts_with("Best tested: fixed:1000, with 0 false alarms")
+    expect run_command("generate --machines 2 --crashes 3")
+      == refused(2, "--crashes is more than --machines (see --help)")
+  })
+}
+
 fn refused(exit_code: u8, message: Str) -> CommandResult {
   CommandResult { exit_code, stderr: "suspicion: {message}\n" }
 }
