@@ -9,14 +9,18 @@ import ./forecast { Tuning }
 import ./judge
 import ./practice { Recipe }
 import ./ranking { Allowance }
-import ./trace { InvalidTrace, Period, Trace }
+import ./timeline { Span }
+import ./trace { InvalidTrace, Period, Tick, Trace }
 
 // Replays heartbeat traces through failure detectors. A TRACE is a file, or - for standard input.
 // A SETTING is fixed:TICKS, normal:PHI[:WINDOW] or exponential:PHI[:WINDOW].
 type Command =
-  | generate(Recipe)                                                 // print a practice trace
+  | generate(Recipe)  // print a practice trace
   | compare(trace: cli.FileOrDash, setting: List<Setting>, Compare)  // find the best setting
-  | alarms(trace: cli.FileOrDash, setting: Setting, Alarms)          // list one setting's alarms
+  | alarms(trace: cli.FileOrDash, setting: Setting, Alarms)  // list one setting's alarms
+  | watch(trace: cli.FileOrDash, machine: Text, setting: Settings, Watch)  // see suspicion rise
+
+type Settings = List<Setting> where it.size > 0
 
 data Compare {
   allow: Allowance = 0,    // how many false alarms the best setting may raise
@@ -24,6 +28,13 @@ data Compare {
 }
 
 data Alarms {
+  min_deviation: Period?,  // the least deviation that a normal detector assumes (interval / 20)
+}
+
+data Watch {
+  from: Tick?,             // the first tick to show (the machine's last heartbeat)
+  to: Tick?,               // the last tick to show (five intervals later)
+  step: Period?,           // ticks between rows (a twentieth of the span)
   min_deviation: Period?,  // the least deviation that a normal detector assumes (interval / 20)
 }
 
@@ -35,8 +46,15 @@ Compare is cli.Cli {
 
 Alarms is cli.Cli { min_deviation as "--min-deviation TICKS" }
 
+Watch is cli.Cli {
+  from as "--from TICK",
+  to as "--to TICK",
+  step as "--step TICKS",
+  min_deviation as "--min-deviation TICKS"
+}
+
 // The ways that a run can fail. Each one holds the message for the user.
-type Failure = bad_trace(Text) | read_failed(Text) | write_failed(Text)
+type Failure = bad_trace(Text) | bad_argument(Text) | read_failed(Text) | write_failed(Text)
 
 fn read_trace(file: cli.FileOrDash) -> Trace {
   input = io.reader_or_stdin(file.path()).read_all() catch e { fail Failure.read_failed("{e}") }
@@ -72,11 +90,24 @@ fn list_alarms(trace: Trace, setting: Setting, options: Alarms) {
   print(alarm_report.render(Detector.new(setting, tuning(trace, options.min_deviation)), trace))
 }
 
+fn watch(trace: Trace, name: Str, settings: Settings, options: Watch) {
+  machine = trace.machines.first_where(each => each.name == name)
+    else fail Failure.bad_argument("the trace has no machine named {name}")
+  span = Span.choose(trace, machine, options.from, options.to, options.step) catch e {
+    fail Failure.bad_argument(e.message())
+  }
+
+  common = tuning(trace, options.min_deviation)
+  detectors = settings.map(setting => Detector.new(setting, common))
+  print_with(add => timeline.write(detectors, machine, trace.end, span, add))
+}
+
 fn run(command: Command) {
   match command {
     :generate(recipe) => print_with(add => practice.write(recipe, add))
     :compare(file, settings, options) => compare(read_trace(file), settings, options)
     :alarms(file, setting, options) => list_alarms(read_trace(file), setting, options)
+    :watch(file, name, settings, options) => watch(read_trace(file), name, settings, options)
   }
 }
 
@@ -90,7 +121,7 @@ fn main() -> u8 {
   run(command) catch failure {
     return match failure {
       :bad_trace(message) => report_error(1, message)
-      :read_failed(message) => report_error(2, message)
+      :bad_argument(message) | :read_failed(message) => report_error(2, message)
       :write_failed(message) => report_error(3, message)
     }
   }

@@ -115,6 +115,37 @@ test "a generated trace can be compared" with scenarios {
   })
 }
 
+test "watch shows suspicion rising through a silence, and dropping at a heartbeat" with scenarios {
+  with_tool(() => {
+    expect run_command("watch in db fixed:150 normal:3:2 --from 400 --to 800 --step 50")
+      == printed("""
+           tick  silence  truth     fixed:150    normal:3:2
+            400       50  healthy      50.000         0.000
+            450        0  healthy       0.000         0.000
+            500       50  crashed      50.000         0.000
+            550      100  crashed     100.000         0.301
+            600      150  crashed     150.000 !      23.118 !
+            650      200  crashed     200.000 !      88.560 !
+            700      250  crashed     250.000 !     197.309 !
+            750      300  crashed     300.000 !     349.437 !
+            800      350  crashed     350.000 !     544.966 !
+
+        A ! marks suspicion that has reached its threshold.
+        """)
+    expect run_command("watch in dv fixed:1") == refused(2, "the trace has no machine named dv")
+    expect run_command("watch in db fixed:1 --to 2001") == refused(2, "the trace ends at 2000")
+  })
+}
+
+test "watch's first mark is on the tick of the alarm" with scenarios {
+  setting = each("fixed:133.5", "exponential:0.7", "normal:0.1", "normal:8", "normal:400")
+  with_tool(() => {
+    alarm = last_line("alarms in {setting}").words().get(2)?.to_int() else panic("no alarm")
+    shown = run_command("watch in db {setting} --from {alarm - 1} --to {alarm}").stdout.lines()
+    expect not shown[1].ends_with("!") and shown[2].ends_with("!")
+  })
+}
+
 fn refused(exit_code: u8, message: Str) -> CommandResult {
   CommandResult { exit_code, stderr: "suspicion: {message}\n" }
 }
