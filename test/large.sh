@@ -1,0 +1,26 @@
+#!/bin/sh
+# Runs each command on millions of heartbeats, and on the largest ticks.
+set -eu
+
+"$PROGRAM" generate --machines 30 --duration 100000000 > long
+"$PROGRAM" compare long > out
+grep -q '^30 machines, 2,[0-9,]* heartbeats and 15 crashes' out
+grep -q '^Best tested: ' out
+
+# The list of alarms agrees with the comparison's count.
+counted=$(awk '$1 == "normal:2" { print $2 }' out)
+listed=$("$PROGRAM" alarms long normal:2 | grep -c 'false alarm')
+test "$counted" -eq "$listed"
+
+"$PROGRAM" watch long m1 normal:8 --from 0 --to 100000000 --step 100000 > out
+test "$(grep -c -e healthy -e crashed out)" -eq 1001
+
+# These delays add up to more than 64 bits.
+{
+  echo "interval 1"
+  echo "end 4000000000000000"
+  seq 5000 | awk '{ print "beat m" $1 " 0"; print "crash m" $1 " 0" }'
+} > wide
+"$PROGRAM" compare wide fixed:4e15 normal:1e30 > out
+grep -q '^fixed:4000000000000000 .* 4000000000000000\.0 ' out
+grep -q '^Best tested: normal:1e+30, ' out
