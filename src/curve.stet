@@ -1,11 +1,11 @@
-// Makes a curve that rises in theory rise in floating point too, and finds where it crosses a
-// threshold.
+// Makes the normal tail's curve, which rises in theory, rise in floating point too, and finds where
+// it crosses a threshold.
 //
 // The C library rounds its answers, so a slightly larger input can get a slightly smaller score.
 // To rule that out, an input is found by a binary search over all the finite floats. Its score is
 // kept at or above each landmark that the search passes on the left, and at or below each on the
 // right. Two inputs part ways at some landmark, which then lies between their scores.
-import ./normal_tail { Surprise }
+import ./normal_tail { NormalTail, Surprise }
 
 // A finite float's place in the order of all floats.
 type Rank = u64 where lowest <= it <= highest
@@ -28,20 +28,25 @@ fn middle(low: Rank, high: Rank) -> Rank {
   high - (high - low) / 2
 }
 
-// Returns `curve(x)`, corrected wherever the curve dips.
-pub fn rising(curve: fn(F64) -> Surprise, x: Finite) -> Surprise {
-  claim result == bracketed(curve, rank(x), lowest, highest)
+// Returns the library's score for x, corrected wherever its curve dips.
+pub fn rising(x: Finite) -> Surprise {
+  claim every answers: Answers {
+    if library_gave(answers) { result == corrected(answers, x) }
+  }
 
   at = rank(x)
   var low: Rank = lowest, high: Rank = highest
   var floor: Surprise = 0.0, ceiling: Surprise = F64.infinity()
   while low < high {
     invariant low <= at <= high and floor <= ceiling
-    invariant bracketed(curve, at, lowest, highest)
-      == bracketed(curve, at, low, high).clamp(floor, ceiling)
+    invariant every answers: Answers {
+      if library_gave(answers) {
+        corrected(answers, x) == bracketed(answers, at, low, high).clamp(floor, ceiling)
+      }
+    }
 
     landmark = middle(low, high)
-    score = curve(F64.from_ordered_bits(landmark)).clamp(floor, ceiling)
+    score = NormalTail.surprise(F64.from_ordered_bits(landmark)).clamp(floor, ceiling)
     if at < landmark {
       high = landmark - 1
       ceiling = score
@@ -51,16 +56,18 @@ pub fn rising(curve: fn(F64) -> Surprise, x: Finite) -> Surprise {
     }
   }
 
-  curve(F64.from_ordered_bits(low)).clamp(floor, ceiling)
+  NormalTail.surprise(F64.from_ordered_bits(low)).clamp(floor, ceiling)
 }
 
 // Returns the least x at which `rising` reaches the threshold, or infinity if it never does.
-pub fn crossing(curve: fn(F64) -> Surprise, threshold: Surprise) -> F64 {
-  claim every x: Finite {
-    (x >= result) == (bracketed(curve, rank(x), lowest, highest) >= threshold)
+pub fn crossing(threshold: Surprise) -> F64 {
+  claim every answers: Answers {
+    if library_gave(answers) {
+      every x: Finite { (x >= result) == (corrected(answers, x) >= threshold) }
+    }
   }
 
-  first = first_rank_reaching(curve, threshold)
+  first = first_rank_reaching(threshold)
   prove every x: Finite { (x >= F64.from_ordered_bits(first)) == (rank(x) >= first) } by {
     ranks_are_ordered(x, first)
   }
@@ -75,72 +82,84 @@ proof fn ranks_are_ordered(x: Finite, other: u64) {
 }
 
 // This has to pass the same landmarks as `rising`.
-fn first_rank_reaching(curve: fn(F64) -> Surprise, threshold: Surprise) -> u64 {
+fn first_rank_reaching(threshold: Surprise) -> u64 {
   claim lowest <= result <= highest + 1
-  claim every at: Rank {
-    (at >= result) == (bracketed(curve, at, lowest, highest) >= threshold)
+  claim every answers: Answers {
+    if library_gave(answers) {
+      every at: Rank {
+        (at >= result) == (bracketed(answers, at, lowest, highest) >= threshold)
+      }
+    }
   }
 
   var low: Rank = lowest, high: Rank = highest
   while low < high {
     invariant low <= high
-    invariant every at: Rank {
-      (bracketed(curve, at, lowest, highest) >= threshold)
-        == (at > high or (at >= low and bracketed(curve, at, low, high) >= threshold))
+    invariant every answers: Answers {
+      if library_gave(answers) {
+        every at: Rank {
+          (bracketed(answers, at, lowest, highest) >= threshold)
+            == (at > high or (at >= low and bracketed(answers, at, low, high) >= threshold))
+        }
+      }
     }
 
     landmark = middle(low, high)
-    if curve(F64.from_ordered_bits(landmark)) >= threshold {
+    if NormalTail.surprise(F64.from_ordered_bits(landmark)) >= threshold {
       high = landmark - 1
     } else {
       low = landmark
     }
   }
 
-  if curve(F64.from_ordered_bits(low)) >= threshold { low } else { low + 1 }
+  if NormalTail.surprise(F64.from_ordered_bits(low)) >= threshold { low } else { low + 1 }
+}
+
+// A claim can't call C. So the claims hold for any table of answers, by each input's bits, that
+// agrees with the calls that were made. There is one if C never gives an input two answers.
+pub type Answers = Map<u64, Surprise>
+
+spec fn answer(answers: Answers, z: F64) -> Surprise { answers.get(z.bits()) else 0.0 }
+
+pub spec fn library_gave(answers: Answers) -> Bool {
+  every NormalTail.surprise(z) returned score { score == answer(answers, z) }
+}
+
+pub spec fn corrected(answers: Answers, x: Finite) -> Surprise {
+  bracketed(answers, rank(x), lowest, highest)
 }
 
 // The corrected score of the float at this rank, among those from `low` to `high`.
-spec fn bracketed(curve: fn(F64) -> Surprise, at: Rank, low: Rank, high: Rank) -> Surprise {
+spec fn bracketed(answers: Answers, at: Rank, low: Rank, high: Rank) -> Surprise {
   decreases high - low
 
-  if low >= high { return curve(F64.from_ordered_bits(low)) }
+  if low >= high { return answer(answers, F64.from_ordered_bits(low)) }
   landmark = middle(low, high)
-  score = curve(F64.from_ordered_bits(landmark))
+  score = answer(answers, F64.from_ordered_bits(landmark))
   if at < landmark {
-    min(bracketed(curve, at, low, landmark - 1), score)
+    min(bracketed(answers, at, low, landmark - 1), score)
   } else {
-    max(bracketed(curve, at, landmark, high), score)
+    max(bracketed(answers, at, landmark, high), score)
   }
 }
 
-proof fn bracketed_never_falls(
-  curve: fn(F64) -> Surprise,
-  a: Rank,
-  b: Rank,
-  low: Rank,
-  high: Rank,
-) {
+proof fn bracketed_never_falls(answers: Answers, a: Rank, b: Rank, low: Rank, high: Rank) {
   require low <= a <= b <= high
   decreases high - low
 
-  claim bracketed(curve, a, low, high) <= bracketed(curve, b, low, high)
+  claim bracketed(answers, a, low, high) <= bracketed(answers, b, low, high)
 
   if low < high {
     landmark = middle(low, high)
-    if b < landmark { bracketed_never_falls(curve, a, b, low, landmark - 1) }
-    if a >= landmark { bracketed_never_falls(curve, a, b, landmark, high) }
+    if b < landmark { bracketed_never_falls(answers, a, b, low, landmark - 1) }
+    if a >= landmark { bracketed_never_falls(answers, a, b, landmark, high) }
   }
 }
 
-pub proof fn rising_never_falls(curve: fn(F64) -> Surprise, a: Finite, b: Finite) {
+pub proof fn corrected_never_falls(answers: Answers, a: Finite, b: Finite) {
   require a <= b
 
-  claim rising(curve, a) <= rising(curve, b)
+  claim corrected(answers, a) <= corrected(answers, b)
 
-  bracketed_never_falls(curve, rank(a), rank(b), lowest, highest)
-}
-
-pub proof fn crossing_is_exact(curve: fn(F64) -> Surprise, threshold: Surprise, x: Finite) {
-  claim (x >= crossing(curve, threshold)) == (rising(curve, x) >= threshold)
+  bracketed_never_falls(answers, rank(a), rank(b), lowest, highest)
 }

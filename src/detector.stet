@@ -1,7 +1,6 @@
 // A detector turns lateness into suspicion, and has a threshold at which it raises an alarm.
-import ./curve
+import ./curve { Answers, Finite, library_gave }
 import ./forecast { Forecast, Forecaster, Model, Tuning, Window }
-import ./normal_tail { NormalTail, Surprise }
 import ./trace { Tick }
 
 pub type Threshold = F64 where 0.0 < it <= F64.max_value()
@@ -48,60 +47,63 @@ pub Setting is FromText {
   }
 }
 
+// The threshold is turned into a cutoff once, so that a replay doesn't call C for each heartbeat.
+pub type Detector {
+  pub readonly setting: Setting,
+  pub readonly cutoff: F64,            // The least lateness whose suspicion reaches the threshold.
+  pub readonly untrained: Forecaster,  // Each machine's replay starts from a copy of this.
+}
+
+pub fn Detector.new(setting: Setting, tuning: Tuning) -> Detector {
+  claim identical(result.setting, setting)
+  claim every answers: Answers {
+    if library_gave(answers) {
+      every lateness: Finite {
+        (lateness >= result.cutoff)
+          == (suspicion_of(setting, answers, lateness) >= setting.threshold)
+      }
+    }
+  }
+
+  threshold = setting.threshold
+  Detector {
+    setting,
+    cutoff: if setting.model is :normal(_) { curve.crossing(threshold) } else { threshold },
+    untrained: Forecaster.new(setting.model, tuning),
+  }
+}
+
 // Only the normal model needs a curve. The others' lateness is already their suspicion.
-fn Setting.suspicion(self, tail: fn(F64) -> Surprise, expected: Forecast, silence: Tick) -> F64 {
+pub fn Detector.suspicion(self, expected: Forecast, silence: Tick) -> F64 {
+  claim every answers: Answers {
+    if library_gave(answers) {
+      result == suspicion_of(@setting, answers, expected.lateness(silence))
+    }
+  }
+
   lateness = expected.lateness(silence)
-  if @model is :normal(_) { curve.rising(tail, lateness) } else { lateness }
+  if @setting.model is :normal(_) { curve.rising(lateness) } else { lateness }
 }
 
-// Returns the least lateness whose suspicion reaches the threshold.
-fn Setting.cutoff(self, tail: fn(F64) -> Surprise) -> F64 {
-  if @model is :normal(_) { curve.crossing(tail, @threshold) } else { @threshold }
+spec fn suspicion_of(setting: Setting, answers: Answers, lateness: Finite) -> F64 {
+  match setting.model {
+    :fixed | :exponential(_) => lateness
+    :normal(_) => curve.corrected(answers, lateness)
+  }
 }
 
-// A claim can't call C, so these two are about any `tail` that always gives the same answers.
 pub proof fn suspicion_never_falls(
   setting: Setting,
-  tail: fn(F64) -> Surprise,
+  answers: Answers,
   expected: Forecast,
   earlier: Tick,
   later: Tick,
 ) {
   require earlier <= later
 
-  claim setting.suspicion(tail, expected, earlier) <= setting.suspicion(tail, expected, later)
+  claim suspicion_of(setting, answers, expected.lateness(earlier))
+    <= suspicion_of(setting, answers, expected.lateness(later))
 
   forecast.lateness_never_falls(expected, earlier, later)
-  curve.rising_never_falls(tail, expected.lateness(earlier), expected.lateness(later))
-}
-
-pub proof fn cutoff_stands_for_threshold(
-  setting: Setting,
-  tail: fn(F64) -> Surprise,
-  expected: Forecast,
-  silence: Tick,
-) {
-  claim (expected.lateness(silence) >= setting.cutoff(tail))
-    == (setting.suspicion(tail, expected, silence) >= setting.threshold)
-
-  curve.crossing_is_exact(tail, setting.threshold, expected.lateness(silence))
-}
-
-// The threshold is turned into a cutoff once, so that a replay doesn't call C for each heartbeat.
-pub type Detector {
-  pub readonly setting: Setting,
-  pub readonly cutoff: F64,
-  pub readonly untrained: Forecaster,  // Each machine's replay starts from a copy of this.
-}
-
-pub fn Detector.new(setting: Setting, tuning: Tuning) -> Detector {
-  Detector {
-    setting,
-    cutoff: setting.cutoff(z => NormalTail.surprise(z)),
-    untrained: Forecaster.new(setting.model, tuning),
-  }
-}
-
-pub fn Detector.suspicion(self, expected: Forecast, silence: Tick) -> F64 {
-  @setting.suspicion(z => NormalTail.surprise(z), expected, silence)
+  curve.corrected_never_falls(answers, expected.lateness(earlier), expected.lateness(later))
 }

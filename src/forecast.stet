@@ -24,7 +24,11 @@ pub fn default_min_deviation(interval: Period) -> Period { max(interval / 20, 1)
 // A silence is measured from `center`, in units of `scale`.
 pub data Forecast { center: F64, scale: F64 } where 0.0 <= center <= 1e17, 1.0 <= scale <= 1e17
 
-pub fn Forecast.lateness(self, silence: Tick) -> F64 { (F64(silence) - @center) / @scale }
+pub fn Forecast.lateness(self, silence: Tick) -> F64 {
+  claim -1e18 <= result <= 1e18
+
+  (F64(silence) - @center) / @scale
+}
 
 pub proof fn lateness_never_falls(forecast: Forecast, earlier: Tick, later: Tick) {
   require earlier <= later
