@@ -68,17 +68,9 @@ pub fn crossing(threshold: Surprise) -> F64 {
   }
 
   first = first_rank_reaching(threshold)
-  prove every x: Finite { (x >= F64.from_ordered_bits(first)) == (rank(x) >= first) } by {
-    ranks_are_ordered(x, first)
-  }
+  prove every x: Finite { (x >= F64.from_ordered_bits(first)) == (rank(x) >= first) }
 
   F64.from_ordered_bits(first)
-}
-
-proof fn ranks_are_ordered(x: Finite, other: u64) {
-  require lowest <= other <= highest + 1
-
-  claim (x >= F64.from_ordered_bits(other)) == (rank(x) >= other)
 }
 
 // This has to pass the same landmarks as `rising`.

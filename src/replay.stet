@@ -77,6 +77,7 @@ pub fn Silence.alarm(self, cutoff: F64) -> Alarm? {
 
   var low: Tick = @since, high: Tick = @last_tick
   while low < high {
+    // The first tick that reaches the cutoff is always from low to high.
     invariant @since <= low <= high <= @last_tick and @reaches(cutoff, high)
     invariant low == @since or not @reaches(cutoff, low - 1)
 
