@@ -18,3 +18,35 @@
    detected or missed.
 5. The setting that's called best is within the allowance and misses no crash, and no other such
    setting that was tested is quicker.
+
+## Other rules
+### Traces
+- `interval` and `end` are each required once. Lines may come in any order, and `#` starts a comment.
+- A tick is from 0 to 4,000,000,000,000,000, so that floating point holds it exactly.
+- Heartbeats are sorted, and two from one machine on the same tick count as one.
+- A heartbeat or a crash after the end is refused. So is a crash of a machine with no heartbeats,
+  which is likely a misspelled name, and a trace with no heartbeats at all.
+
+### Detectors
+- A machine is watched from its first heartbeat through the trace's last tick.
+- A heartbeat is heard before its tick is judged, so one that arrives on the deadline is in time.
+- An adaptive detector starts with two guessed gaps, a quarter of an interval (rounded down) to
+  either side of the interval. They leave the window like any others. A window is 2 gaps or more.
+- Every gap is learned, even one that raised an alarm.
+- The deviation is that of the window as a whole population. It's never less than `--min-deviation`,
+  which by default is a twentieth of the interval, rounded down, and at least 1.
+
+### Scoring
+- A machine is down from the tick of its crash, so an alarm on that tick is true.
+- An alarm that's raised after a crash, and then cleared by a delayed heartbeat, is neither a false
+  alarm nor a detection.
+- Settings are ranked by mean delay. A tie goes to fewer false alarms, and then to the earlier one.
+- If nothing crashed, or no setting qualifies, `compare` says why none is best, and exits with 0.
+- `watch` cuts suspicion short, and doesn't round it.
+
+### Practice traces
+- The same options always give the same trace.
+- Every machine is heard at tick 0. Half of them crash by default, rounded up, each between 50% and
+  90% of the way through.
+- Jitter grows evenly from the first machine to the last, and heartbeats never overtake each other.
+- A pause lasts up to two intervals, and puts off all of that machine's later heartbeats.

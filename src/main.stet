@@ -13,6 +13,7 @@ import ./timeline { Span }
 import ./trace { InvalidTrace, Period, Tick, Trace }
 
 // Replays heartbeat traces through failure detectors. A TRACE is a file, or - for standard input.
+// Its lines are: interval TICKS, end TICK, beat MACHINE TICK... and crash MACHINE TICK.
 // A SETTING is fixed:TICKS, normal:PHI[:WINDOW] or exponential:PHI[:WINDOW].
 type Command =
   | generate(Recipe)  // print a practice trace
