@@ -52,11 +52,11 @@ pub fn silences(untrained: Forecaster, beats: Beats, end: Tick) -> List<Silence>
 
 // Returns the alarm that's raised in this silence, if its lateness ever reaches the cutoff.
 pub fn Silence.alarm(self, cutoff: F64) -> Alarm? {
-  claim (result is none) == every tick in @since..=@last_tick { not @reaches(cutoff, tick) }
+  claim (result is none) == every tick in @since..=@last_tick { not is_overdue(self, cutoff, tick) }
   claim if result is some(alarm) {
     @since <= alarm.raised <= @last_tick
-      and @reaches(cutoff, alarm.raised)
-      and every tick in @since..alarm.raised { not @reaches(cutoff, tick) }
+      and is_overdue(self, cutoff, alarm.raised)
+      and every tick in @since..alarm.raised { not is_overdue(self, cutoff, tick) }
   }
 
   claim if result is some(alarm) {
@@ -88,10 +88,15 @@ pub fn Silence.alarm(self, cutoff: F64) -> Alarm? {
   Alarm { last_heard: @since, raised: low, cleared: if @is_broken { @last_tick + 1 } else { none } }
 }
 
-pub fn Silence.reaches(self, cutoff: F64, tick: Tick) -> Bool {
+fn Silence.reaches(self, cutoff: F64, tick: Tick) -> Bool {
   require @since <= tick
 
   @expected.lateness(tick - @since) >= cutoff
+}
+
+// The claims don't use `reaches`, so that a slip there can't change them too.
+spec fn is_overdue(silence: Silence, cutoff: F64, tick: Tick) -> Bool {
+  tick >= silence.since and cutoff <= silence.expected.lateness(tick - silence.since)
 }
 
 // Two machines whose heartbeats have been the same so far get the same forecast, whatever comes
