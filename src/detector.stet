@@ -56,13 +56,9 @@ pub type Detector {
 
 pub fn Detector.new(setting: Setting, tuning: Tuning) -> Detector {
   claim identical(result.setting, setting)
+  claim identical(result.untrained, Forecaster.new(setting.model, tuning))
   claim every answers: Answers {
-    if library_gave(answers) {
-      every lateness: Finite {
-        (lateness >= result.cutoff)
-          == (suspicion_of(setting, answers, lateness) >= setting.threshold)
-      }
-    }
+    if library_gave(answers) { result.is_calibrated(answers) }
   }
 
   threshold = setting.threshold
@@ -85,7 +81,14 @@ pub fn Detector.suspicion(self, expected: Forecast, silence: Tick) -> F64 {
   if @setting.model is :normal(_) { curve.rising(lateness) } else { lateness }
 }
 
-spec fn suspicion_of(setting: Setting, answers: Answers, lateness: Finite) -> F64 {
+// Reaching the cutoff is the same as reaching the threshold, if C gives these answers.
+pub spec fn Detector.is_calibrated(self, answers: Answers) -> Bool {
+  every lateness: Finite {
+    (lateness >= @cutoff) == (suspicion_of(@setting, answers, lateness) >= @setting.threshold)
+  }
+}
+
+pub spec fn suspicion_of(setting: Setting, answers: Answers, lateness: Finite) -> F64 {
   match setting.model {
     :fixed | :exponential(_) => lateness
     :normal(_) => curve.corrected(answers, lateness)

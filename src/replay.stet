@@ -1,7 +1,10 @@
 // Plays one machine's heartbeats to a detector. Nothing here is told of a crash.
-import ./detector { Detector }
+part proofs/replay
+
+import ./curve { Answers }
+import ./detector { Detector, suspicion_of }
 import ./forecast { Forecast, Forecaster, lateness_never_falls }
-import ./trace { Beats, Period, Tick }
+import ./trace { Beats, Period, Tick, max_tick }
 
 // The ticks from one heartbeat up to the next. A heartbeat is heard before its tick is judged.
 pub data Silence {
@@ -9,7 +12,7 @@ pub data Silence {
   last_tick: Tick,
   is_broken: Bool,  // It's false for the silence that's still going on when the trace ends.
   expected: Forecast,
-} where since <= last_tick
+} where since <= last_tick, not is_broken or last_tick < max_tick
 
 // An alarm stands until the next heartbeat clears it.
 pub data Alarm { last_heard: Tick, raised: Tick, cleared: Tick? }
@@ -17,16 +20,69 @@ pub data Alarm { last_heard: Tick, raised: Tick, cleared: Tick? }
 pub fn alarms(detector: Detector, beats: Beats, end: Tick) -> List<Alarm> {
   require beats[beats.size - 1] <= end
 
-  // No machine is accused of a silence that it has already broken, or outside the trace.
+  // No machine is accused of a silence that it has already broken, or outside the trace, and the
+  // next heartbeat clears the alarm.
   claim every alarm in result {
     any i in 0..beats.size {
       beats[i] == alarm.last_heard
         and beats[i] <= alarm.raised
-        and if i + 1 < beats.size { alarm.raised < beats[i + 1] } else { alarm.raised <= end }
+        and if i + 1 < beats.size {
+          alarm.raised < beats[i + 1] and alarm.cleared == beats[i + 1]
+        } else {
+          alarm.raised <= end and alarm.cleared is none
+        }
     }
   }
 
-  silences(detector.untrained, beats, end).filter_map(silence => silence.alarm(detector.cutoff))
+  // The alarms are in order, and no silence has two.
+  claim every later in 0..result.size {
+    every earlier in 0..later { result[earlier].last_heard < result[later].last_heard }
+  }
+
+  // Each is dated to the first tick of its silence at which suspicion reaches the threshold.
+  claim every answers: Answers {
+    if detector.is_calibrated(answers) {
+      every alarm in result {
+        every tick in alarm.last_heard..=alarm.raised {
+          is_suspected(detector, answers, beats, tick) == (tick == alarm.raised)
+        }
+      }
+    }
+  }
+
+  // An alarm stands at every tick at which suspicion reaches the threshold, and at no other.
+  claim every answers: Answers {
+    if detector.is_calibrated(answers) {
+      every tick in beats[0]..=end {
+        is_suspected(detector, answers, beats, tick)
+          == any alarm in result { alarm.stands_at(tick) }
+      }
+    }
+  }
+
+  all = silences(detector.untrained, beats, end)
+  found = all.filter_map(silence => silence.alarm(detector.cutoff))
+  proof beats_rise(beats)
+  proof alarms_keep_order(all, detector.cutoff)
+  prove every answers: Answers {
+    every i in 0..beats.size {
+      every tick in all[i].since..=all[i].last_tick {
+        if detector.is_calibrated(answers) {
+          is_suspected(detector, answers, beats, tick) == is_overdue(all[i], detector.cutoff, tick)
+        }
+      }
+    }
+  } by {
+    heard_in_silence(beats, i, tick)
+  }
+
+  prove every tick in beats[0]..=end {
+    any i in 0..beats.size { all[i].since <= tick <= all[i].last_tick }
+  } by {
+    heard_in_some_silence(beats, tick)
+  }
+
+  found
 }
 
 // Returns the silence that follows each heartbeat.
@@ -54,9 +110,9 @@ pub fn silences(untrained: Forecaster, beats: Beats, end: Tick) -> List<Silence>
 pub fn Silence.alarm(self, cutoff: F64) -> Alarm? {
   claim (result is none) == every tick in @since..=@last_tick { not is_overdue(self, cutoff, tick) }
   claim if result is some(alarm) {
-    @since <= alarm.raised <= @last_tick
-      and is_overdue(self, cutoff, alarm.raised)
-      and every tick in @since..alarm.raised { not is_overdue(self, cutoff, tick) }
+    @since <= alarm.raised <= @last_tick and every tick in @since..=@last_tick {
+      is_overdue(self, cutoff, tick) == (tick >= alarm.raised)
+    }
   }
 
   claim if result is some(alarm) {
@@ -116,6 +172,24 @@ pub proof fn future_is_unseen(
       and silences(untrained, other, other_end) returns theirs {
     identical(ours[i].expected, theirs[i].expected)
   }
+}
+
+pub spec fn Alarm.stands_at(self, tick: Int) -> Bool {
+  @raised <= tick and if @cleared is some(cleared) { tick < cleared }
+}
+
+pub spec fn heard_by(beats: [Tick], tick: Int) -> [Tick] { beats.filter(beat => beat <= tick) }
+
+// The suspicion of a detector that lives through the trace, and so has only the heartbeats so far.
+pub spec fn suspicion_at(detector: Detector, answers: Answers, beats: [Tick], tick: Tick) -> F64 {
+  heard = heard_by(beats, tick)
+  latest = heard.last() else return 0.0
+  expected = trained(detector.untrained, heard).forecast()
+  suspicion_of(detector.setting, answers, expected.lateness(tick - latest))
+}
+
+pub spec fn is_suspected(detector: Detector, answers: Answers, beats: [Tick], tick: Tick) -> Bool {
+  suspicion_at(detector, answers, beats, tick) >= detector.setting.threshold
 }
 
 // The silence runs from heartbeat i to just before the next, and its forecast comes from the

@@ -1,7 +1,6 @@
 import ./detector { Setting }
 import ./forecast { Model, Tuning }
 import ./normal_tail { NormalTail }
-import ./trace { max_tick }
 
 fn detector(text: Str) -> Detector {
   setting = Setting.read(text) else panic("not a setting")

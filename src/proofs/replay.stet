@@ -1,0 +1,43 @@
+// The lemmas that the replay's claims are proved from.
+part of replay
+
+proof fn beats_rise(beats: Beats) {
+  claim every later in 0..beats.size {
+    every earlier in 0..later { beats[earlier] < beats[later] }
+  }
+}
+
+// Heartbeat i is the last one to have arrived by this tick.
+spec fn is_latest(beats: [Tick], i: Int, tick: Int) -> Bool {
+  0 <= i < beats.size and beats[i] <= tick and if i + 1 < beats.size { tick < beats[i + 1] }
+}
+
+proof fn heard_in_silence(beats: Beats, i: Int, tick: Int) {
+  require is_latest(beats, i, tick)
+
+  claim heard_by(beats, tick) == beats[..i + 1]
+
+  beats_rise(beats)
+  filter_join(beats[..i + 1], beats[i + 1..], beat => beat <= tick)
+  filter_all(beats[..i + 1], beat => beat <= tick)
+  filter_none(beats[i + 1..], beat => beat <= tick)
+}
+
+proof fn heard_in_some_silence(beats: Beats, tick: Int) {
+  require beats[0] <= tick
+
+  claim any i in 0..beats.size { is_latest(beats, i, tick) }
+}
+
+proof fn alarms_keep_order(all: [Silence], cutoff: F64) {
+  require every later in 0..all.size {
+    every earlier in 0..later { all[earlier].since < all[later].since }
+  }
+
+  spec found = all.filter_map(silence => silence.alarm(cutoff))
+  claim every later in 0..found.size {
+    every earlier in 0..later { found[earlier].last_heard < found[later].last_heard }
+  }
+
+  if all.size > 0 { alarms_keep_order(all[..all.size - 1], cutoff) }
+}
