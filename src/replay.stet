@@ -155,6 +155,65 @@ spec fn is_overdue(silence: Silence, cutoff: F64, tick: Tick) -> Bool {
   tick >= silence.since and cutoff <= silence.expected.lateness(tick - silence.since)
 }
 
+// If two machines' heartbeats have been the same up to now, each alarm that one has had so far has
+// been raised for the other too, whatever comes next and wherever their traces end.
+pub proof fn alarms_ignore_the_future(
+  detector: Detector,
+  answers: Answers,
+  now: Tick,
+  beats: Beats,
+  end: Tick,
+  other: Beats,
+  other_end: Tick,
+) {
+  require detector.is_calibrated(answers), heard_by(beats, now) == heard_by(other, now)
+  require beats[beats.size - 1] <= end, other[other.size - 1] <= other_end, now <= other_end
+
+  claim if alarms(detector, beats, end) returns ours
+      and alarms(detector, other, other_end) returns theirs {
+    every alarm in ours {
+      if alarm.raised <= now {
+        any twin in theirs {
+          twin.raised == alarm.raised and twin.last_heard == alarm.last_heard
+        }
+      }
+    }
+  }
+
+  prove every tick in 0..=now { heard_by(beats, tick) == heard_by(other, tick) } by {
+    heard_earlier(beats, tick, now)
+    heard_earlier(other, tick, now)
+  }
+
+  prove every tick in 0..=now {
+    is_suspected(detector, answers, beats, tick) == is_suspected(detector, answers, other, tick)
+  }
+
+  if alarms(detector, beats, end) returns ours
+      and alarms(detector, other, other_end) returns theirs {
+    prove every alarm in ours {
+      if alarm.raised <= now {
+        any twin in theirs {
+          twin.raised == alarm.raised and twin.last_heard == alarm.last_heard
+        }
+      }
+    } by {
+      last_heard_is_latest(alarm, beats, alarm.raised)
+      prove other[0] <= alarm.raised
+      prove is_suspected(detector, answers, other, alarm.raised)
+      prove every twin in theirs {
+        if twin.stands_at(alarm.raised) {
+          twin.last_heard == alarm.last_heard and twin.raised == alarm.raised
+        }
+      } by {
+        last_heard_is_latest(twin, other, alarm.raised)
+        prove twin.last_heard == alarm.last_heard
+        prove is_suspected(detector, answers, other, twin.raised)
+      }
+    }
+  }
+}
+
 // Two machines whose heartbeats have been the same so far get the same forecast, whatever comes
 // next.
 pub proof fn future_is_unseen(

@@ -41,3 +41,21 @@ proof fn alarms_keep_order(all: [Silence], cutoff: F64) {
 
   if all.size > 0 { alarms_keep_order(all[..all.size - 1], cutoff) }
 }
+
+proof fn heard_earlier(beats: [Tick], tick: Int, now: Int) {
+  require tick <= now
+
+  claim heard_by(beats, tick) == heard_by(heard_by(beats, now), tick)
+}
+
+proof fn last_heard_is_latest(alarm: Alarm, beats: Beats, tick: Int) {
+  require any i in 0..beats.size { beats[i] == alarm.last_heard and is_latest(beats, i, tick) }
+
+  claim heard_by(beats, tick).last() == alarm.last_heard
+
+  prove every i in 0..beats.size {
+    if is_latest(beats, i, tick) { heard_by(beats, tick) == beats[..i + 1] }
+  } by {
+    heard_in_silence(beats, i, tick)
+  }
+}
