@@ -106,3 +106,17 @@ test "later heartbeats change no alarm that was already raised" (
   at_the_time = alarms(subject, beats.filter(tick => tick <= present), present)
   expect at_the_time.map(alarm => alarm.raised) == in_hindsight.filter(tick => tick <= present)
 }
+
+test "a reading is that of a detector that has only the heartbeats so far" (
+  case: Case,
+  waits: List<Wait>,
+  now: u8,
+) {
+  beats = beats_after(waits)
+  present = Int(now) + 2
+  end = max(beats[beats.size - 1], present)
+  reading = Playback.new(detector(case.text), beats, end).read(present)
+  expected = plain_suspicion(case, beats.filter(tick => tick <= present), present)
+  expect reading.suspicion.is_near(expected, 1e-9 * max(expected, 1.0))
+  expect reading.is_alarmed == (expected >= case.threshold)
+}

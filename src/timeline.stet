@@ -1,6 +1,6 @@
 // Shows how suspicion of one machine rises through a silence, and drops at a heartbeat.
 import ./detector { Detector }
-import ./replay { Silence }
+import ./replay { Playback }
 import ./trace { Machine, Period, Tick, Trace }
 
 // The ticks to show.
@@ -30,8 +30,7 @@ pub fn Span.choose(trace: Trace, machine: Machine, from: Tick?, to: Tick?, step:
   Span { from: first, to: last, step: step else max((last - first).ceil_div(default_steps), 1) }
 }
 
-// A detector, and what it expected in each of the machine's silences.
-data Column { detector: Detector, silences: List<Silence>, width: Size }
+data Column { playback: Playback, width: Size }
 
 // Passes the table to `add` a line at a time, so that a long one needn't fit in memory.
 pub fn write<E>(
@@ -41,9 +40,14 @@ pub fn write<E>(
   span: Span,
   add: fn([u8]) fails E,
 ) {
+  // Each cell comes from this machine's heartbeats, and from one of the detectors that were given.
+  claim before Playback.read(playback, _) {
+    playback.beats == machine.beats
+      and any detector in detectors { identical(playback.detector, detector) }
+  }
+
   columns = detectors.map(detector => Column {
-    detector,
-    silences: replay.silences(detector.untrained, machine.beats, end),
+    playback: Playback.new(detector, machine.beats, end),
     width: max("{detector.setting}".size, suspicion_width),
   })
 
@@ -51,29 +55,28 @@ pub fn write<E>(
 
   var heading = "{"tick".pad_start(tick_width)}  {"silence".pad_start(tick_width)}  truth  "
   for column in columns {
-    heading.add("  {"{column.detector.setting}".pad_start(column.width)}  ")
+    heading.add("  {"{column.playback.detector.setting}".pad_start(column.width)}  ")
   }
 
   add("{heading.trim_end()}\n")
 
   for step in 0..=(span.to - span.from) / span.step {
     tick = span.from + step * span.step
-    heard = machine.beats.partition_point(beat => beat <= tick) - 1
-    silence = tick - machine.beats[heard]
+    silence = tick - machine.beats[replay.latest_beat(machine.beats, tick)]
     truth = if machine.crash is some(crash) and crash <= tick { "crashed" } else { "healthy" }
 
     var line = "{"{tick}".pad_start(tick_width)}  {"{silence}".pad_start(tick_width)}  {truth}"
-    for column in columns { line.add("  {column.cell(column.silences[heard], silence)}") }
+    for column in columns { line.add("  {column.cell(tick)}") }
     add("{line.trim_end()}\n")
   }
 
   add("\nA ! marks suspicion that has reached its threshold.\n")
 }
 
-fn Column.cell(self, current: Silence, silence: Tick) -> Text {
-  suspicion = @detector.suspicion(current.expected, silence)
-  mark = if suspicion >= @detector.setting.threshold { "!" } else { " " }
-  "{format_suspicion(suspicion).pad_start(@width)} {mark}"
+fn Column.cell(self, tick: Tick) -> Text {
+  reading = @playback.read(tick)
+  mark = if reading.is_alarmed { "!" } else { " " }
+  "{format_suspicion(reading.suspicion).pad_start(@width)} {mark}"
 }
 
 const suspicion_width = 10

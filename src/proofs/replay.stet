@@ -7,11 +7,6 @@ proof fn beats_rise(beats: Beats) {
   }
 }
 
-// Heartbeat i is the last one to have arrived by this tick.
-spec fn is_latest(beats: [Tick], i: Int, tick: Int) -> Bool {
-  0 <= i < beats.size and beats[i] <= tick and if i + 1 < beats.size { tick < beats[i + 1] }
-}
-
 proof fn heard_in_silence(beats: Beats, i: Int, tick: Int) {
   require is_latest(beats, i, tick)
 
