@@ -1,6 +1,7 @@
 // Holds a detector's alarms up against the true crash times, after its replay is over.
+import ./curve { Answers }
 import ./detector { Detector, Setting }
-import ./replay { Alarm }
+import ./replay { Alarm, is_suspected }
 import ./trace { Machine, Tick, Trace }
 
 pub type Fate = survived | missed | detected(delay: Tick)
@@ -52,6 +53,8 @@ pub fn judge(machine: Machine, alarms: [Alarm], end: Tick) -> Judgment {
     }
   }
 
+  claim if result.fate is :detected(delay) { delay == delay_of(machine, alarms) }
+
   mistakes = alarms.filter(alarm => is_false(alarm, machine.crash))
   until = healthy_until(machine, end)
   Judgment {
@@ -65,13 +68,62 @@ spec fn is_healthy(machine: Machine, tick: Tick) -> Bool {
   not (machine.crash is some(crash) and crash <= tick)
 }
 
+// The time from a crash to the alarm that's never cleared, or 0 if either is lacking.
+spec fn delay_of(machine: Machine, alarms: [Alarm]) -> Int {
+  crash = machine.crash else return 0
+  at = alarms.find_where(alarm => alarm.cleared is none) else return 0
+  max(alarms[at].raised, crash) - crash
+}
+
 pub fn score(detector: Detector, trace: Trace) -> Score {
+  claim identical(result.setting, detector.setting)
+
+  // The totals are those of the alarms that the detector raises for each machine.
+  claim result.false_alarms == trace.machines.sum(machine => {
+    replay.alarms(detector, machine.beats, trace.end)
+      .count(alarm => is_healthy(machine, alarm.raised))
+  })
+
+  claim result.missed == trace.machines.count(machine => {
+    machine.crash is not none
+      and replay.alarms(detector, machine.beats, trace.end).all(alarm => alarm.cleared is not none)
+  })
+
+  claim result.missed + result.detected
+    == trace.machines.count(machine => machine.crash is not none)
+  claim result.total_delay == trace.machines.sum(machine => {
+    delay_of(machine, replay.alarms(detector, machine.beats, trace.end))
+  })
+
+  // A setting with a clean record never suspects a healthy machine, and ends up suspecting each one
+  // that crashed.
+  claim every answers: Answers {
+    every machine in trace.machines {
+      every tick in machine.beats[0]..=trace.end {
+        if detector.is_calibrated(answers)
+            and result.false_alarms == 0
+            and is_healthy(machine, tick) {
+          not is_suspected(detector, answers, machine.beats, tick)
+        }
+      }
+    }
+  }
+
+  claim every answers: Answers {
+    every machine in trace.machines {
+      if detector.is_calibrated(answers) and result.missed == 0 and machine.crash is not none {
+        is_suspected(detector, answers, machine.beats, trace.end)
+      }
+    }
+  }
+
   total(detector.setting, trace.machines.map(machine => {
     judge(machine, replay.alarms(detector, machine.beats, trace.end), trace.end)
   }))
 }
 
 fn total(setting: Setting, judgments: [Judgment]) -> Score {
+  claim identical(result.setting, setting)
   claim result.false_alarms == judgments.sum(judgment => judgment.false_alarms)
   claim result.missed == judgments.count(judgment => judgment.fate is :missed)
   claim result.missed + result.detected
