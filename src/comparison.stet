@@ -1,12 +1,28 @@
 // Shows several settings' scores side by side, and names the best.
 import unicode
 import ./judge { Score }
-import ./ranking { Allowance }
+import ./ranking { Allowance, is_acceptable }
 import ./trace { Trace }
 
 const bar_width = 10
 
 pub fn render(trace: Trace, scores: [Score], allowance: Allowance) -> Text {
+  // The setting that's recommended was tested and is acceptable, and no other such one is quicker.
+  claim before recommendation(chosen) {
+    is_acceptable(chosen, allowance)
+      and any score in scores { identical(score, chosen) }
+      and every other in scores {
+        if is_acceptable(other, allowance) { chosen.total_delay <= other.total_delay }
+      }
+  }
+
+  // One is recommended whenever there's a crash to compare them by, and one is acceptable.
+  claim if succeeds {
+    (recommendation called)
+      == (trace.machines.any(machine => machine.crash is not none)
+        and scores.any(score => is_acceptable(score, allowance)))
+  }
+
   crashes = trace.machines.count(machine => machine.crash is not none)
   best = if crashes == 0 { none } else { ranking.best(scores, allowance) }
   healthy_ticks = judge.healthy_ticks(trace)

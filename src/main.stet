@@ -4,11 +4,13 @@ import io
 import system
 import ./alarm_report
 import ./comparison
+import ./curve { Answers, library_gave }
 import ./detector { Detector, Setting }
 import ./forecast { Tuning }
 import ./judge
 import ./practice { Recipe }
 import ./ranking { Allowance }
+import ./replay
 import ./timeline { Span }
 import ./trace { InvalidTrace, Period, Tick, Trace }
 
@@ -54,6 +56,13 @@ Watch is cli.Cli {
   min_deviation as "--min-deviation TICKS"
 }
 
+// The claims about alarms are for a calibrated detector, and no command replays any other.
+claim before replay.alarms(detector, _, _) {
+  every answers: Answers {
+    if library_gave(answers) { detector.is_calibrated(answers) }
+  }
+}
+
 // The ways that a run can fail. Each one holds the message for the user.
 type Failure = bad_trace(Text) | bad_argument(Text) | read_failed(Text) | write_failed(Text)
 
@@ -81,6 +90,17 @@ fn print_with(write: fn(fn([u8]) fails io.Error) fails io.Error) {
 fn print(text: Str) { print_with(add => add(text)) }
 
 fn compare(trace: Trace, chosen: List<Setting>, options: Compare) {
+  // What's compared is each setting's own score on this trace, against the user's allowance.
+  claim before judge.score(_, scored) { identical(scored, trace) }
+  claim before comparison.render(shown, scores, allowance) {
+    identical(shown, trace)
+      and allowance == options.allow
+      and (chosen.is_empty() or identical(scores.map(score => score.setting), chosen))
+      and every score in scores {
+        any judge.score(_, _) returned made { identical(made, score) }
+      }
+  }
+
   settings = if chosen.is_empty() { ranking.default_settings(trace.interval) } else { chosen }
   common = tuning(trace, options.min_deviation)
   scores = settings.map(setting => judge.score(Detector.new(setting, common), trace))

@@ -47,6 +47,15 @@ pub fn best(scores: [Score], allowance: Allowance) -> Int? {
     }
   }
 
+  claim if result is some(at) {
+    every i, other in scores {
+      if is_acceptable(other, allowance) and other.total_delay == scores[at].total_delay {
+        scores[at].false_alarms < other.false_alarms
+          or (scores[at].false_alarms == other.false_alarms and at <= i)
+      }
+    }
+  }
+
   var leader: Int? = none
   for at, score in scores {
     if objection(score, allowance) is not none { continue }
@@ -59,6 +68,6 @@ pub fn best(scores: [Score], allowance: Allowance) -> Int? {
 
 fn cost(score: Score) -> (i128, Int) { (score.total_delay, score.false_alarms) }
 
-spec fn is_acceptable(score: Score, allowance: Int) -> Bool {
+pub spec fn is_acceptable(score: Score, allowance: Int) -> Bool {
   score.false_alarms <= allowance and score.missed <= 0
 }
