@@ -41,12 +41,24 @@ type Gap = Int where 1 <= it <= max_tick + max_tick / 4
 
 // The latest gaps. Their sums are exact, so a long gap leaves no error behind once it's forgotten.
 type History { gaps: Deque<Gap> = Deque(), sum: i128 = 0, sum_of_squares: i128 = 0 }
+  claim @sum == @gaps.items().sum()
+  claim @sum_of_squares == @gaps.items().sum(gap => gap * gap)
 
 fn History.add(edit self, gap: Gap, window: Window) {
+  // It keeps the latest gaps, as many as the window holds.
+  claim if old @gaps.size <= window {
+    @gaps.items() == ((old @gaps).items() + [gap])[max(old @gaps.size + 1 - window, 0)..]
+  }
+
   @gaps.push_back(gap)
   @sum += gap
   @sum_of_squares += square(gap)
+  spec all = @gaps.items()
+  prove @sum == all.sum() and @sum_of_squares == all.sum(each => each * each)
   if @gaps.size > window and @gaps.pop_front() is some(oldest) {
+    prove all == [oldest] + @gaps.items()
+    prove all.sum() == oldest + @gaps.items().sum()
+    prove all.sum(each => each * each) == oldest * oldest + @gaps.items().sum(each => each * each)
     @sum -= oldest
     @sum_of_squares -= square(oldest)
   }
