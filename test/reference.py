@@ -1,9 +1,29 @@
 #!/usr/bin/env python3
-"""Checks the built program's alarms against a calculation that uses neither erfc nor a search."""
+"""Checks what the built program prints against a calculation that shares none of its methods.
+
+It works in 60-digit decimals, which don't underflow, and uses neither erfc nor the C code's series.
+An alarm's tick comes from solving for the deadline, and not from a search over ticks.
+"""
+import collections
+import functools
 import math
 import os
-import statistics
+import random
 import subprocess
+from decimal import MIN_EMIN, Decimal, getcontext
+from fractions import Fraction
+
+getcontext().prec = 60
+getcontext().Emin = MIN_EMIN
+LN_10 = Decimal(10).ln()
+ROOT_2_PI = (2 * Decimal("3.14159265358979323846264338327950288419716939937510582097494")).sqrt()
+
+Trace = collections.namedtuple("Trace", "text interval end beats crashes")
+Setting = collections.namedtuple("Setting", "text kind threshold window")
+Alarm = collections.namedtuple("Alarm", "last_heard raised cleared")
+
+# What the traces turned out to exercise, so that no check can pass by never being reached.
+reached = set()
 
 
 def run(*arguments, trace=None):
@@ -11,42 +31,151 @@ def run(*arguments, trace=None):
     return subprocess.run(command, input=trace, text=True, capture_output=True, check=True).stdout
 
 
-def heartbeats(trace):
-    machines = {}
-    for words in map(str.split, trace.splitlines()):
+def read_trace(text):
+    header, beats, crashes = {}, {}, {}
+    for words in map(str.split, text.splitlines()):
         if words[:1] == ["beat"]:
-            machines.setdefault(words[1], []).extend(map(int, words[2:]))
-    return machines
+            beats.setdefault(words[1], set()).update(map(int, words[2:]))
+        elif words[:1] == ["crash"]:
+            crashes[words[1]] = int(words[2])
+        elif words[:1] in (["interval"], ["end"]):
+            header[words[0]] = int(words[1])
+    beats = {name: sorted(ticks) for name, ticks in beats.items()}
+    return Trace(text, header["interval"], header["end"], beats, crashes)
 
 
-def timeout(kind, threshold, gaps, interval):
-    mean = statistics.fmean(gaps)
-    if kind == "exponential":
-        return math.ceil(mean * threshold * math.log(10))
-    deviation = max(statistics.pstdev(gaps), interval // 20, 1)
-    z = -statistics.NormalDist().inv_cdf(10**-threshold)
-    return max(math.ceil(mean + z * deviation), 0)
+def read_setting(text):
+    kind, threshold, *window = text.split(":")
+    return Setting(text, kind, Decimal(threshold), int(window[0]) if window else 100)
 
 
-def expected_alarms(trace, interval, end, kind, threshold, window):
-    for name, beats in heartbeats(trace).items():
-        gaps = [interval - interval // 4, interval + interval // 4]
-        for heard, following in zip(beats, beats[1:] + [end + 1]):
-            deadline = heard + timeout(kind, threshold, gaps[-window:], interval)
-            if deadline < following:
-                yield name, deadline
-            gaps.append(following - heard)
+def surprise(z):
+    """Returns -log10 of the chance that a normal variable is over z deviations above its mean."""
+    if z < -5:
+        return -(1 - 10 ** -surprise(-z)).log10()
+    if z <= 5:
+        # The area from the mean to z is the density times z + z^3/3 + z^5/15 + ...
+        term = total = z
+        for n in range(3, 300, 2):
+            term *= z * z / n
+            total += term
+        return -(Decimal("0.5") - total * (-z * z / 2).exp() / ROOT_2_PI).log10()
+
+    # Laplace's continued fraction gives the ratio of the density to the tail.
+    ratio = z
+    for n in range(200, 0, -1):
+        ratio = z + n / ratio
+    return (z * z / 2 + (ROOT_2_PI * ratio).ln()) / LN_10
 
 
-# A threshold of 250 is past the switch of formulas.
-SETTINGS = [("normal", 0.2, 5), ("normal", 3, 20), ("normal", 250, 4), ("exponential", 0.7, 6)]
+@functools.cache
+def deviations_to_reach(threshold):
+    low, high = Decimal(-40), Decimal(10**5)
+    for _ in range(120):
+        middle = (low + high) / 2
+        low, high = (low, middle) if surprise(middle) >= threshold else (middle, high)
+    return high
 
-for seed, interval in enumerate([7, 1000, 10**6, 10**9]):
-    end = 200 * interval
-    trace = run("generate", "--seed", seed, "--interval", interval, "--duration", end,
-                "--pauses", 4, "--loss", 2)
-    for setting in SETTINGS:
-        rows = run("alarms", "-", ":".join(map(str, setting)), trace=trace).splitlines()[1:]
-        actual = [(row[0], int(row[2])) for row in map(str.split, rows) if row[2] != "-"]
-        expected = list(expected_alarms(trace, interval, end, *setting))
-        assert expected and actual == expected, (interval, setting)
+
+def mean_and_deviation(setting, trace, heard):
+    guesses = [trace.interval - trace.interval // 4, trace.interval + trace.interval // 4]
+    gaps = (guesses + [b - a for a, b in zip(heard, heard[1:])])[-setting.window:]
+    count, total = len(gaps), sum(gaps)
+    deviation = Decimal(count * sum(gap * gap for gap in gaps) - total * total).sqrt() / count
+    return Decimal(total) / count, max(deviation, trace.interval // 20, 1)
+
+
+def timeout(setting, trace, heard):
+    mean, deviation = mean_and_deviation(setting, trace, heard)
+    if setting.kind == "fixed":
+        return math.ceil(setting.threshold)
+    if setting.kind == "exponential":
+        return math.ceil(mean * setting.threshold * LN_10)
+    return max(math.ceil(mean + deviations_to_reach(setting.threshold) * deviation), 0)
+
+
+def alarms(setting, trace, name):
+    beats, found = trace.beats[name], []
+    for i, following in enumerate(beats[1:] + [None]):
+        deadline = beats[i] + timeout(setting, trace, beats[:i + 1])
+        if deadline < (following or trace.end + 1):
+            found.append(Alarm(beats[i], deadline, following))
+    return found
+
+
+def verdict(alarm, crash):
+    if crash is None or (alarm.raised < crash and alarm.cleared):
+        return "false alarm"
+    if alarm.raised < crash:
+        return f"false alarm, until the crash at {crash} made it true"
+    if alarm.cleared:
+        return "true, but cleared by a delayed heartbeat"
+    return f"detected the crash at {crash}, with a delay of {alarm.raised - crash}"
+
+
+def check_alarms(trace, setting):
+    expected = []
+    for name, beats in trace.beats.items():
+        found, crash = alarms(setting, trace, name), trace.crashes.get(name)
+        for alarm in found:
+            ticks = f"{alarm.last_heard} {alarm.raised} {alarm.cleared or '-'}"
+            expected.append(f"{name} {ticks} {verdict(alarm, crash)}")
+        if crash is not None and all(alarm.cleared for alarm in found):
+            expected.append(f"{name} {beats[-1]} - - missed the crash at {crash}")
+        if found:
+            reached.add(setting.text)
+
+    rows = run("alarms", "-", setting.text, trace=trace.text).splitlines()[1:]
+    assert [" ".join(row.split()) for row in rows] == expected, (setting.text, trace.text)
+    reached.update(words for words in VERDICTS if any(words in row for row in rows))
+    return expected
+
+
+def generated_trace(seed, interval):
+    return read_trace(run("generate", "--seed", seed, "--interval", interval,
+                          "--duration", 200 * interval, "--pauses", 4, "--loss", 2))
+
+
+def awkward_trace(seed):
+    """Has what `generate` never makes: very long silences, crashes at any time, and no order."""
+    rng = random.Random(seed)
+    interval = rng.choice([1, 3, 10, 1000, 10**6])
+    lines, latest = [], 0
+    for name in "abcd"[:rng.randint(1, 4)]:
+        beats = [rng.randint(0, 3 * interval)]
+        for _ in range(rng.randint(0, 12)):
+            stretch = rng.choice([1, 1, 1, 1, 1, 1, 2, 3, 40, 2000])
+            beats.append(beats[-1] + stretch * interval + rng.randint(-interval, interval) // 4)
+        lines += [f"beat {name} {tick}" for tick in beats]
+
+        # The fixed:3 setting raises its last alarm 3 ticks after the last heartbeat.
+        crash = rng.choice([None, rng.randint(0, beats[-1]), beats[-1] + rng.choice([0, 2, 3, 4])])
+        if crash is not None:
+            lines.append(f"crash {name} {crash}")
+        latest = max(latest, beats[-1], crash or 0)
+
+    end = latest + interval * rng.choice([0, 1, 30, 10**4, 10**8])
+    lines += [f"interval {interval}", f"end {end}"]
+    rng.shuffle(lines)
+    return read_trace("\n".join(lines))
+
+
+ORDINARY = ["normal:0.2:5", "normal:3:20", "normal:250:4", "exponential:0.7:6"]
+
+# The formulas switch at a threshold of 197.309. A probability starts to lose digits at 307.65, and
+# is 0 from 323.6 on.
+EXTREME = [f"normal:{threshold}:4" for threshold in
+           ["1e-20", "197.3", "197.31", "307.6", "307.7", "320", "323.3", "324", "1000", "1000000"]]
+SETTINGS = ORDINARY + EXTREME + ["exponential:324:2", "normal:8", "fixed:3", "fixed:2500.5"]
+VERDICTS = ["false alarm", "made it true", "but cleared", "detected the crash", "missed the crash"]
+
+generated = [generated_trace(*pair) for pair in enumerate([7, 1000, 10**6, 10**9])]
+settings = [read_setting(text) for text in SETTINGS]
+for trace in generated + [awkward_trace(seed) for seed in range(40)]:
+    for setting in settings:
+        rows = check_alarms(trace, setting)
+        if trace in generated and setting.text in ORDINARY:
+            assert any(row.split()[2] != "-" for row in rows), setting.text
+
+missing = set(SETTINGS + VERDICTS) - reached
+assert not missing, missing
