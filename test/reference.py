@@ -21,6 +21,7 @@ ROOT_2_PI = (2 * Decimal("3.1415926535897932384626433832795028841971693993751058
 Trace = collections.namedtuple("Trace", "text interval end beats crashes")
 Setting = collections.namedtuple("Setting", "text kind threshold window")
 Alarm = collections.namedtuple("Alarm", "last_heard raised cleared")
+Score = collections.namedtuple("Score", "false_alarms percent_accused missed mean_delay worst_delay")
 
 # What the traces turned out to exercise, so that no check can pass by never being reached.
 reached = set()
@@ -131,6 +132,71 @@ def check_alarms(trace, setting):
     return expected
 
 
+def score(setting, trace):
+    false_alarms, accused, missed, delays = 0, 0, 0, []
+    for name in trace.beats:
+        found, crash = alarms(setting, trace, name), trace.crashes.get(name)
+        healthy_until = trace.end + 1 if crash is None else crash
+        for alarm in found:
+            false_alarms += alarm.raised < healthy_until
+            accused += len(range(alarm.raised, min(alarm.cleared or math.inf, healthy_until)))
+        if crash is not None and found and not found[-1].cleared:
+            delays.append(max(found[-1].raised - crash, 0))
+        elif crash is not None:
+            missed += 1
+
+    healthy = sum(len(range(beats[0], trace.crashes.get(name, trace.end + 1)))
+                  for name, beats in trace.beats.items())
+    return Score(false_alarms, Fraction(100 * accused, healthy or 1), missed,
+                 Fraction(sum(delays), len(delays)) if delays else None, max(delays, default=None))
+
+
+def is_rounded(text, exact, places):
+    return text == f"{Decimal(text):.{places}f}" and 2 * abs(Fraction(text) - exact) * 10**places <= 1
+
+
+def check_score(row, expected):
+    false_alarms, accused, missed, mean_delay, worst_delay = row.split()[1:6]
+    assert (int(false_alarms), int(missed)) == (expected.false_alarms, expected.missed), row
+    if expected.percent_accused < Fraction(1, 100):
+        assert accused == ("<0.01%" if expected.percent_accused else "0%"), row
+    else:
+        assert is_rounded(accused.removesuffix("%"), expected.percent_accused, 2), row
+    if expected.mean_delay is None:
+        assert (mean_delay, worst_delay) == ("-", "-"), row
+    else:
+        assert is_rounded(mean_delay, expected.mean_delay, 1), row
+        assert int(worst_delay) == expected.worst_delay, row
+
+
+def check_compare(trace, settings, scores, allowance):
+    texts = [setting.text for setting in settings]
+    lines = run("compare", "-", *texts, "--allow", allowance, trace=trace.text).splitlines()
+    rows, outcome = lines[4:-3], lines[-1]
+    assert [row.split()[0] for row in rows] == texts
+
+    acceptable = sorted((each.mean_delay, each.false_alarms, at) for at, each in enumerate(scores)
+                        if trace.crashes and each.false_alarms <= allowance and not each.missed)
+    best = acceptable[0][2] if acceptable else None
+    for at, (row, expected) in enumerate(zip(rows, scores)):
+        check_score(row, expected)
+        remark = ("<- best" if at == best else "over allowance" if expected.false_alarms > allowance
+                  else "missed a crash" if expected.missed else "")
+        assert row.partition("|")[2].lstrip("# ") == remark, row
+
+    if best is not None:
+        count = scores[best].false_alarms
+        assert outcome == (f"Best tested: {texts[best]}, with {count:,} false alarm{'s' * (count != 1)}"
+                           f" and a mean delay of {rows[best].split()[4]} ticks."), outcome
+        reached.add("tie" if acceptable[1:] and acceptable[0][0] == acceptable[1][0] else "winner")
+    else:
+        reason = ("no machine crashed" if not trace.crashes
+                  else "over the allowance" if all(each.false_alarms > allowance for each in scores)
+                  else "missed a crash")
+        assert outcome.startswith("No setting is best") and reason in outcome, outcome
+        reached.add(reason)
+
+
 def generated_trace(seed, interval):
     return read_trace(run("generate", "--seed", seed, "--interval", interval,
                           "--duration", 200 * interval, "--pauses", 4, "--loss", 2))
@@ -168,6 +234,7 @@ EXTREME = [f"normal:{threshold}:4" for threshold in
            ["1e-20", "197.3", "197.31", "307.6", "307.7", "320", "323.3", "324", "1000", "1000000"]]
 SETTINGS = ORDINARY + EXTREME + ["exponential:324:2", "normal:8", "fixed:3", "fixed:2500.5"]
 VERDICTS = ["false alarm", "made it true", "but cleared", "detected the crash", "missed the crash"]
+OUTCOMES = ["winner", "tie", "no machine crashed", "over the allowance", "missed a crash"]
 
 generated = [generated_trace(*pair) for pair in enumerate([7, 1000, 10**6, 10**9])]
 settings = [read_setting(text) for text in SETTINGS]
@@ -177,5 +244,11 @@ for trace in generated + [awkward_trace(seed) for seed in range(40)]:
         if trace in generated and setting.text in ORDINARY:
             assert any(row.split()[2] != "-" for row in rows), setting.text
 
-missing = set(SETTINGS + VERDICTS) - reached
+    # Each allowance is just enough for some setting, or one short.
+    scores = [score(setting, trace) for setting in settings]
+    counts = {each.false_alarms for each in scores}
+    for allowance in sorted(counts | {max(count - 1, 0) for count in counts}):
+        check_compare(trace, settings, scores, allowance)
+
+missing = set(SETTINGS + VERDICTS + OUTCOMES) - reached
 assert not missing, missing
