@@ -137,6 +137,14 @@ test "watch shows suspicion rising through a silence, and dropping at a heartbea
   })
 }
 
+test "watch goes by the least deviation too" with scenarios {
+  with_tool(() => {
+    // A silence of 220 is 3 deviations of 40 past the mean gap.
+    shown = run_command("watch in db normal:3:2 --from 670 --to 670 --min-deviation 40").stdout
+    expect shown.lines()[1].words().list() == ["670", "220", "crashed", "2.869"]
+  })
+}
+
 test "watch's first mark is on the tick of the alarm" with scenarios {
   setting = each("fixed:133.5", "exponential:0.7", "normal:0.1", "normal:8", "normal:400")
   with_tool(() => {

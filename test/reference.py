@@ -10,7 +10,7 @@ import math
 import os
 import random
 import subprocess
-from decimal import MIN_EMIN, Decimal, getcontext
+from decimal import MIN_EMIN, ROUND_DOWN, Decimal, getcontext
 from fractions import Fraction
 
 getcontext().prec = 60
@@ -21,7 +21,8 @@ ROOT_2_PI = (2 * Decimal("3.1415926535897932384626433832795028841971693993751058
 Trace = collections.namedtuple("Trace", "text interval end beats crashes")
 Setting = collections.namedtuple("Setting", "text kind threshold window")
 Alarm = collections.namedtuple("Alarm", "last_heard raised cleared")
-Score = collections.namedtuple("Score", "false_alarms percent_accused missed mean_delay worst_delay")
+Score = collections.namedtuple("Score",
+                               "false_alarms percent_accused missed mean_delay worst_delay")
 
 # What the traces turned out to exercise, so that no check can pass by never being reached.
 reached = set()
@@ -152,7 +153,8 @@ def score(setting, trace):
 
 
 def is_rounded(text, exact, places):
-    return text == f"{Decimal(text):.{places}f}" and 2 * abs(Fraction(text) - exact) * 10**places <= 1
+    error = abs(Fraction(text) - exact)
+    return text == f"{Decimal(text):.{places}f}" and error <= Fraction(1, 2 * 10**places)
 
 
 def check_score(row, expected):
@@ -186,7 +188,8 @@ def check_compare(trace, settings, scores, allowance):
 
     if best is not None:
         count = scores[best].false_alarms
-        assert outcome == (f"Best tested: {texts[best]}, with {count:,} false alarm{'s' * (count != 1)}"
+        noun = "false alarm" if count == 1 else "false alarms"
+        assert outcome == (f"Best tested: {texts[best]}, with {count:,} {noun}"
                            f" and a mean delay of {rows[best].split()[4]} ticks."), outcome
         reached.add("tie" if acceptable[1:] and acceptable[0][0] == acceptable[1][0] else "winner")
     else:
@@ -195,6 +198,36 @@ def check_compare(trace, settings, scores, allowance):
                   else "missed a crash")
         assert outcome.startswith("No setting is best") and reason in outcome, outcome
         reached.add(reason)
+
+
+def suspicion(setting, trace, heard, tick):
+    mean, deviation = mean_and_deviation(setting, trace, heard)
+    silence = Decimal(tick - heard[-1])
+    if setting.kind == "fixed":
+        return silence
+    if setting.kind == "exponential":
+        return silence / mean / LN_10
+    return surprise((silence - mean) / deviation)
+
+
+def cut_short(number):
+    if number < 10**6:
+        return f"{number.quantize(Decimal('0.001'), ROUND_DOWN).copy_abs()}"
+    return f"{cut_short(number.scaleb(-number.adjusted()))}e{number.adjusted()}"
+
+
+def check_watch(trace, settings, name, first, last):
+    step = max((last - first) // 6, 1)
+    table = run("watch", "-", name, *(setting.text for setting in settings),
+                "--from", first, "--to", last, "--step", step, trace=trace.text)
+    for tick, row in zip(range(first, last + 1, step), table.splitlines()[1:-2], strict=True):
+        heard = [beat for beat in trace.beats[name] if beat <= tick]
+        truth = "crashed" if trace.crashes.get(name, math.inf) <= tick else "healthy"
+        expected = [str(tick), str(tick - heard[-1]), truth]
+        for setting in settings:
+            exact = suspicion(setting, trace, heard, tick)
+            expected += [cut_short(exact)] + ["!"] * (exact >= setting.threshold)
+        assert row.split() == expected, (row, expected, trace.text)
 
 
 def generated_trace(seed, interval):
@@ -249,6 +282,11 @@ for trace in generated + [awkward_trace(seed) for seed in range(40)]:
     counts = {each.false_alarms for each in scores}
     for allowance in sorted(counts | {max(count - 1, 0) for count in counts}):
         check_compare(trace, settings, scores, allowance)
+
+    # Watch a machine through the whole trace, and tick by tick around its last heartbeat.
+    name, beats = next(iter(trace.beats.items()))
+    check_watch(trace, settings, name, beats[0], trace.end)
+    check_watch(trace, settings, name, max(beats[-1] - 2, beats[0]), min(beats[-1] + 4, trace.end))
 
 missing = set(SETTINGS + VERDICTS + OUTCOMES) - reached
 assert not missing, missing
