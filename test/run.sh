@@ -26,5 +26,9 @@ expect_text out 'db                0   1795        -  detected the crash at 50, 
 expect_exit 2 "$PROGRAM" alarms missing fixed:1
 expect_text err 'no such file or folder'
 
+# A report that's cut off must not look finished.
+expect_exit 3 sh -c '"$PROGRAM" compare in > /dev/full'
+expect_text err 'the output is incomplete'
+
 expect_exit 0 "$PROGRAM" --help
 expect_text out usage
