@@ -56,9 +56,6 @@ fn History.add(edit self, gap: Gap, window: Window) {
   spec all = @gaps.items()
   prove @sum == all.sum() and @sum_of_squares == all.sum(each => each * each)
   if @gaps.size > window and @gaps.pop_front() is some(oldest) {
-    prove all == [oldest] + @gaps.items()
-    prove all.sum() == oldest + @gaps.items().sum()
-    prove all.sum(each => each * each) == oldest * oldest + @gaps.items().sum(each => each * each)
     @sum -= oldest
     @sum_of_squares -= square(oldest)
   }

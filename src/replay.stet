@@ -299,7 +299,6 @@ pub proof fn alarms_ignore_the_future(
         }
       } by {
         last_heard_is_latest(twin, other, alarm.raised)
-        prove twin.last_heard == alarm.last_heard
         prove is_suspected(detector, answers, other, twin.raised)
       }
     }

@@ -13,9 +13,7 @@ proof fn heard_in_silence(beats: Beats, i: Int, tick: Int) {
   claim heard_by(beats, tick) == beats[..i + 1]
 
   beats_rise(beats)
-  filter_join(beats[..i + 1], beats[i + 1..], beat => beat <= tick)
   filter_all(beats[..i + 1], beat => beat <= tick)
-  filter_none(beats[i + 1..], beat => beat <= tick)
 }
 
 proof fn heard_in_some_silence(beats: Beats, tick: Int) {
