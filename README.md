@@ -87,22 +87,44 @@ The normal score comes from C (src/normal_tail.c), which runs in a sandbox. It u
 becomes too small to represent, it switches to a series for the probability's logarithm.
 
 ## What's proved, and what's only tested
-These are proved. The second and third assume only that the C code gives an input the same answer
-each time, and not that its answers are right or in order.
-- What a detector expects during a silence depends only on the heartbeats up to that silence.
-- Suspicion never falls as a silence grows.
-- A silence gets an alarm exactly if its suspicion reaches the threshold, and the alarm is dated to
-  the first tick at which it does.
-- Of a machine's alarms, just those that are raised while it's healthy count as false. Its crash
-  counts as missed unless an alarm is never cleared, and the delay is measured to that alarm. The
-  totals of false alarms, missed crashes and delays leave no machine's result out.
-- The score that's chosen as best is within the allowance and misses no crash, and no other such
-  score has less delay. One is chosen if there is one.
+### Proved
+These hold for any trace and setting, whenever the code returns. Those about suspicion assume that
+the C code gives an input the same answer each time, and not that its answers are right or in order.
+- **No future.** Suspicion at a tick comes from the heartbeats up to that tick alone, both for the
+  alarms and for each reading that `watch` takes. If two machines' heartbeats have been the same so
+  far, so have their alarms. The replay isn't passed the crash times, so it can't use them.
+- **Suspicion never falls** from one tick to a later one, unless a heartbeat arrives.
+- **Alarms.** One stands at just the ticks at which suspicion reaches the threshold. It's dated to
+  the first such tick of its silence, and cleared by the next heartbeat. No silence has two.
+- **Scores.** The false alarms are just those of a setting's alarms that are raised while a machine
+  is healthy. Each crash is missed, or else detected by an alarm that's never cleared, and the total
+  delay is measured to those alarms. So a setting with no false alarms never suspects a healthy
+  machine, and one with no misses suspects every crashed machine at the end.
+- **The best setting.** `compare` scores each setting that you name, and the one that it recommends
+  is within the allowance and misses no crash. No other such setting has less delay, and a tie goes
+  to fewer false alarms and then to the earlier one. It recommends one if a machine crashed and any
+  setting qualifies.
+- **The window.** Learning a gap drops only the oldest, once the window is full, and the running
+  sums are always those of the gaps that are kept.
 
-The replay isn't passed the crash times, so it can't use them.
+### Where the proofs stop
+They start at a trace that's been read, and end at numbers that are yet to be printed. "Suspicion"
+is the floating-point number that the program works out. The claims share its formulas with the
+code, so they'd still hold if a mean, a deviation or the C code's score were wrong.
 
-These are only tested:
-- The formulas are the right ones: the C code's scores, and the means and deviations.
-- The proved parts are joined up properly. Whole replays are compared with a detector that's asked
-  at every tick, and with a separate calculation in Python.
-- Reading traces, generating them, time accused, the worst delay, breaking ties and all printing.
+### Checked at run time
+A machine's heartbeats are in order, and none is after the end. A score from C is never negative or
+NaN. A forecast is in range, and no sum overflows. If one of these were false, the program would
+stop with a panic.
+
+### Only tested
+- **The formulas.** Whole replays are compared with a detector that's asked at every tick.
+- **What's printed.** test/reference.py works out each row of `alarms` and `watch`, and `compare`'s
+  counts, time accused, delays and best setting, in 60-digit decimals. Its thresholds run from 1e-20
+  to a million, on both sides of the switch of formulas and of the underflow. It also checks
+  that `alarms` lists every alarm with the right verdict, and that `watch` puts each reading in the
+  right row and column.
+- **Printed suspicion never falls,** and is never overstated. That's tried on drawn values, and
+  float by float where a digit turns or the form changes to an exponent.
+- Reading traces and settings, the default settings, `--min-deviation`, generating traces, the
+  chart's bars and the exit codes.
