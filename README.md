@@ -104,8 +104,7 @@ the C code gives an input the same answer each time, and not that its answers ar
   is within the allowance and misses no crash. No other such setting has less delay, and a tie goes
   to fewer false alarms and then to the earlier one. It recommends one if a machine crashed and any
   setting qualifies.
-- **The window.** Learning a gap drops only the oldest, once the window is full, and the running
-  sums are always those of the gaps that are kept.
+- **The running sums** behind a mean and a deviation are always those of the gaps that are kept.
 
 ### Where the proofs stop
 They start at a trace that's been read, and end at numbers that are yet to be printed. "Suspicion"
@@ -118,7 +117,8 @@ NaN. A forecast is in range, and no sum overflows. If one of these were false, t
 stop with a panic.
 
 ### Only tested
-- **The formulas.** Whole replays are compared with a detector that's asked at every tick.
+- **The formulas,** and that a detector learns every gap and keeps its setting's window of them.
+  Whole replays are compared with a detector that's asked at every tick.
 - **What's printed.** test/reference.py works out each row of `alarms` and `watch`, and `compare`'s
   counts, time accused, delays and best setting, in 60-digit decimals. Its thresholds run from 1e-20
   to a million, on both sides of the switch of formulas and of the underflow. It also checks
