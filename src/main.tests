@@ -137,6 +137,14 @@ test "watch shows suspicion rising through a silence, and dropping at a heartbea
   })
 }
 
+test "watch shows the alarm when it's asked to stop on the alarm's tick" with scenarios {
+  with_tool(() => {
+    expect last_line("alarms in normal:8").words().get(2) == "632"
+    shown = run_command("watch in db normal:8 --to 632").stdout.lines()
+    expect shown[shown.size - 3].words().list() == ["632", "182", "crashed", "8.174", "!"]
+  })
+}
+
 test "watch goes by the least deviation too" with scenarios {
   with_tool(() => {
     // A silence of 220 is 3 deviations of 40 past the mean gap.
