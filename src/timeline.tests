@@ -84,6 +84,23 @@ test "a column of the table never falls as it crosses a million" (step: Stride) 
   }
 }
 
+test "the rows run from a span's first tick to its last, a step at a time" (
+  from: u8,
+  length: u8,
+  step: Stride,
+) {
+  span = Span { from, to: Int(from) + length, step }
+  machine = Machine { name: "a", beats: [0], crash: none }
+  var printed = List<u8>()
+  write([], machine, span.to, span, bytes => printed.extend(bytes))
+
+  ticks = printed.utf8_lossy().lines().filter_map(line => line.words().first()?.to_int())
+  expect ticks[0] == span.from and ticks[ticks.size - 1] == span.to
+  for i in 1..ticks.size {
+    expect ticks[i - 1] < ticks[i] and ticks[i] == min(ticks[i - 1] + step, span.to)
+  }
+}
+
 fn chosen(from: Tick?, to: Tick?) -> Span {
   sample = trace.parse("interval 100\nend 1000\nbeat a 10 200")
   Span.choose(sample, sample.machines[0], from, to, none)
