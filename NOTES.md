@@ -43,6 +43,7 @@
 - Settings are ranked by mean delay. A tie goes to fewer false alarms, and then to the earlier one.
 - If nothing crashed, or no setting qualifies, `compare` says why none is best, and exits with 0.
 - `watch` cuts suspicion short, and doesn't round it.
+- `watch` always shows the last tick of its span, even if that takes a shorter step.
 
 ### Practice traces
 - The same options always give the same trace.

@@ -3,7 +3,7 @@ import ./detector { Detector }
 import ./replay { Playback }
 import ./trace { Machine, Period, Tick, Trace }
 
-// The ticks to show.
+// The ticks to show. The last step is cut short if it would pass `to`.
 pub data Span { from: Tick, to: Tick, step: Period } where from <= to
 
 pub type BadSpan = before_first_beat(Tick) | after_end(Tick) | backward(from: Tick)
@@ -60,8 +60,8 @@ pub fn write<E>(
 
   add("{heading.trim_end()}\n")
 
-  for step in 0..=(span.to - span.from) / span.step {
-    tick = span.from + step * span.step
+  for step in 0..=(span.to - span.from).ceil_div(span.step) {
+    tick = min(span.from + step * span.step, span.to)
     silence = tick - machine.beats[replay.latest_beat(machine.beats, tick)]
     truth = if machine.crash is some(crash) and crash <= tick { "crashed" } else { "healthy" }
 

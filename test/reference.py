@@ -220,7 +220,7 @@ def check_watch(trace, settings, name, first, last):
     step = max((last - first) // 6, 1)
     table = run("watch", "-", name, *(setting.text for setting in settings),
                 "--from", first, "--to", last, "--step", step, trace=trace.text)
-    for tick, row in zip(range(first, last + 1, step), table.splitlines()[1:-2], strict=True):
+    for tick, row in zip([*range(first, last, step), last], table.splitlines()[1:-2], strict=True):
         heard = [beat for beat in trace.beats[name] if beat <= tick]
         truth = "crashed" if trace.crashes.get(name, math.inf) <= tick else "healthy"
         expected = [str(tick), str(tick - heard[-1]), truth]
