@@ -97,6 +97,24 @@ test "compare goes by the allowance, and has settings of its own" with scenarios
   })
 }
 
+test "a huge mean delay is right to its last digit" with scenarios {
+  // Two of the three delays are one tick longer than the timeout.
+  input = """
+    interval 1
+    end 4000000000000000
+    beat a 0
+    beat b 1
+    beat c 1
+    crash a 0
+    crash b 0
+    crash c 0
+    """
+  with_tool(() => {
+    expect last_line("compare - fixed:3e15", input).words().list().last_items(2).join(" ")
+      == "3000000000000000.7 ticks."
+  })
+}
+
 test "compare says why no setting is best" with scenarios {
   with_tool(() => {
     expect last_line("compare in fixed:90").contains("each one is over the allowance")
