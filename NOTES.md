@@ -41,6 +41,7 @@
 - An alarm that's raised after a crash, and then cleared by a delayed heartbeat, is neither a false
   alarm nor a detection.
 - Settings are ranked by mean delay. A tie goes to fewer false alarms, and then to the earlier one.
+- A mean delay and the time accused are printed to the nearest last digit, and a half goes up.
 - If nothing crashed, or no setting qualifies, `compare` says why none is best, and exits with 0.
 - `watch` cuts suspicion short, and doesn't round it.
 - `watch` always shows the last tick of its span, even if that takes a shorter step.

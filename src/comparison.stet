@@ -38,7 +38,7 @@ pub fn render(trace: Trace, scores: [Score], allowance: Allowance) -> Text {
       "{score.false_alarms}",
       percentage(score.wrong_ticks, healthy_ticks),
       "{score.missed}",
-      mean_delay(score)?.to_fixed(1) else "-",
+      format_mean_delay(score) else "-",
       if score.detected > 0 { "{score.worst_delay}" } else { "-" },
       chart.bars(score),
       if best == at { "<- best" } else { remark(score, allowance) },
@@ -63,15 +63,23 @@ fn summary(trace: Trace, crashes: Int) -> Text {
 
 fn count_false_alarms(count: Int) -> Text { count.with_noun("false alarm", "false alarms") }
 
-fn mean_delay(score: Score) -> F64? {
-  if score.detected > 0 { F64(score.total_delay) / F64(score.detected) } else { none }
+fn format_mean_delay(score: Score) -> Text? {
+  if score.detected > 0 { format_ratio(score.total_delay, score.detected, 1) } else { none }
 }
 
 // A mistake, however brief, never shows as zero.
 fn percentage(part: i128, whole: i128) -> Text {
   if part == 0 { return "0%" }
-  percent = 100.0 * F64(part) / F64(whole)
-  if percent < 0.01 { "<0.01%" } else { "{percent.to_fixed(2)}%" }
+  if 10_000 * part < whole { "<0.01%" } else { "{format_ratio(100 * part, whole, 2)}%" }
+}
+
+// This divides in integers, since a float has no room for the tenths of a very long delay.
+fn format_ratio(numerator: i128, denominator: i128, places: Size) -> Text {
+  require numerator >= 0, denominator >= 1
+
+  scale = Int(10).pow(places)
+  units = Int((numerator * scale).div_round(denominator, :half_up) else never)
+  "{units / scale}.{(units % scale).zero_pad(places)}"
 }
 
 fn remark(score: Score, allowance: Allowance) -> Str {
@@ -83,9 +91,9 @@ fn remark(score: Score, allowance: Allowance) -> Str {
 }
 
 fn recommendation(score: Score) -> Text {
-  delay = mean_delay(score) else panic("the best setting detects every crash")
+  delay = format_mean_delay(score) else panic("the best setting detects every crash")
   "Best tested: {score.setting}, with {count_false_alarms(score.false_alarms)}"
-    + " and a mean delay of {delay.to_fixed(1)} ticks."
+    + " and a mean delay of {delay} ticks."
 }
 
 fn why_none_is_best(scores: [Score], allowance: Allowance, crashes: Int) -> Text {
@@ -119,6 +127,10 @@ fn Chart.bars(self, score: Score) -> Text {
   jumpy = bar("!", F64(score.false_alarms).log1p(), @most_false_alarms.log1p())
   slow = if mean_delay(score) is some(delay) { bar("#", delay, @longest_delay) } else { "" }
   "{jumpy.pad_start(bar_width)}|{slow}"
+}
+
+fn mean_delay(score: Score) -> F64? {
+  if score.detected > 0 { F64(score.total_delay) / F64(score.detected) } else { none }
 }
 
 // Rounding up leaves a bar empty only for zero.
