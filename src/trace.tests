@@ -26,6 +26,11 @@ test "a file from a Windows editor is read" {
     == [Machine { name: "café", beats: [5], crash: none }]
 }
 
+test "a no-break space doesn't make a tick part of a machine's name" {
+  expect parse("{header}beat db 5\nbeat db\u{a0}15 25").machines
+    == [Machine { name: "db", beats: [5, 15, 25], crash: none }]
+}
+
 test "heartbeats are sorted, and two on one tick count once" (first: u8, rest: List<u8>) {
   ticks = ([first] + rest).map(tick => Int(tick))
   lines = ticks.map(tick => "beat a {tick}\n").join("")
