@@ -22,6 +22,7 @@
 ## Other rules
 ### Traces
 - `interval` and `end` are each required once. Lines may come in any order, and `#` starts a comment.
+- Any Unicode space separates words, including a no-break space.
 - A tick is from 0 to 4,000,000,000,000,000, so that floating point holds it exactly.
 - Heartbeats are sorted, and two from one machine on the same tick count as one.
 - A heartbeat or a crash after the end is refused. So is a crash of a machine with no heartbeats,

@@ -1,4 +1,5 @@
 // A trace says when each machine's heartbeats arrived, and when it really crashed.
+import unicode
 
 // Up to here, an F64 holds every tick exactly. It leaves room for Unix time in microseconds.
 pub const max_tick = 4_000_000_000_000_000
@@ -82,7 +83,7 @@ fn parse_tick(word: Str) -> Tick {
 fn Draft.add_line(edit self, bytes: [u8], line: Int) {
   (content, _comment) = bytes.cut('#')
   text = content.utf8() else fail Problem.not_utf8
-  words = text.words().list()
+  words = unicode.words(text)
   match words {
     [] => {}
     ["interval", word] => {
