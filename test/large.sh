@@ -24,3 +24,13 @@ test "$(grep -c -e healthy -e crashed out)" -eq 1001
 "$PROGRAM" compare wide fixed:4e15 normal:1e30 > out
 grep -q '^fixed:4000000000000000 .* 4000000000000000\.0 ' out
 grep -q '^Best tested: normal:1e+30, ' out
+
+# A long name, with many ticks on its line. This takes under a second.
+{
+  printf 'interval 1\nend 2000000\nbeat '
+  head -c 2000000 /dev/zero | tr '\0' a
+  printf ' '
+  seq -s ' ' 2000000
+} > named
+timeout 30 "$PROGRAM" compare named fixed:5 > out
+grep -q '^1 machine, 2,000,000 heartbeats ' out
