@@ -25,12 +25,24 @@ test "$(grep -c -e healthy -e crashed out)" -eq 1001
 grep -q '^fixed:4000000000000000 .* 4000000000000000\.0 ' out
 grep -q '^Best tested: normal:1e+30, ' out
 
-# A long name, with many ticks on its line. This takes under a second.
-{
-  printf 'interval 1\nend 2000000\nbeat '
-  head -c 2000000 /dev/zero | tr '\0' a
-  printf ' '
-  seq -s ' ' 2000000
-} > named
-timeout 30 "$PROGRAM" compare named fixed:5 > out
-grep -q '^1 machine, 2,000,000 heartbeats ' out
+# Compares the trace whose heartbeats are on standard input. Whatever its shape, that takes about a
+# second, unless the work grows faster than the trace.
+expect_quick() {
+  { printf 'interval 1\nend 2000000\n'; cat; } > shaped
+  timeout 30 "$PROGRAM" compare shaped fixed:5 normal:8:2000000 > out ||
+    { echo "$1: exit code $?"; exit 1; }
+  grep -q "^$2 " out
+}
+
+filler() { head -c 2000000 /dev/zero | tr '\0' "$1"; }
+
+seq 2000000 -1 1 | sed 's/^/beat a /' |
+  expect_quick 'lines in reverse' '1 machine, 2,000,000 heartbeats'
+seq 2000000 | sed 's/.*/beat a 7/' |
+  expect_quick 'one tick repeated' '1 machine, 1 heartbeat'
+seq 500000 | sed 's/.*/crash m& 9\nbeat m& 7/' |
+  expect_quick 'many machines' '500,000 machines, 500,000 heartbeats'
+echo "beat a$(filler ' ')$(filler 0)7 $(filler '#')" |
+  expect_quick 'long padding' '1 machine, 1 heartbeat'
+echo "beat $(filler a) $(seq -s ' ' 2000000)" |
+  expect_quick 'a long name with many ticks' '1 machine, 2,000,000 heartbeats'
