@@ -96,10 +96,8 @@ fn Draft.add_line(edit self, bytes: [u8], line: Int) {
     }
     ["beat", name, _, ..] => {
       if name.char_list().any(c => c.is_unsafe_to_print()) { fail Problem.bad_name }
-      for word in words[2..] {
-        tick = @read_event(word, line).tick
-        @beats.get_or_insert(name, []).push(tick)
-      }
+      ticks = words[2..].map(word => @read_event(word, line).tick)
+      @beats.get_or_insert(name, []).append(ticks)
     }
     ["crash", name, word] => {
       if @crashes.has(name) { fail Problem.second_crash }
