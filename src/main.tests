@@ -198,6 +198,17 @@ test "a bad trace exits with 1, and a bad command line or file with 2" with scen
   })
 }
 
+test "a threshold that's too small to date an alarm by is refused" with scenarios {
+  input = "interval 1000000\nend 9000000\nbeat a 0 1000000 2000000"
+  with_tool(() => {
+    // A surprise of 1e-307 is 37.45709 deviations short of the mean gap.
+    alarm = last_line("alarms - normal:1e-307:2 --min-deviation 10000", input)
+    expect alarm.words().get(2) == "2625430"
+    expect run_command("alarms - normal:5e-324:2 --min-deviation 10000", input: input).exit_code
+      == 2
+  })
+}
+
 test "a reader that goes away ends the tool with 141" with scenarios {
   with_tool(() => {
     process = start_command("alarms in fixed:150")
