@@ -53,6 +53,9 @@ def read_setting(text):
 
 def surprise(z):
     """Returns -log10 of the chance that a normal variable is over z deviations above its mean."""
+    if z < -12:
+        # 1 - p would round p away, and -ln(1 - p) is p to over 30 digits.
+        return 10 ** -surprise(-z) / LN_10
     if z < -5:
         return -(1 - 10 ** -surprise(-z)).log10()
     if z <= 5:
@@ -230,6 +233,21 @@ def check_watch(trace, settings, name, first, last):
         assert row.split() == expected, (row, expected, trace.text)
 
 
+def check_tiny_threshold(threshold):
+    """If the program accepts this threshold, it has to date its alarm exactly."""
+    gap, deviation = 10**9, 10**7
+    try:
+        table = run("alarms", "-", f"normal:{threshold}:2", "--min-deviation", deviation,
+                    trace=f"interval {gap}\nend {9 * gap}\nbeat a 0 {gap} {2 * gap}")
+    except subprocess.CalledProcessError as refusal:
+        assert refusal.returncode == 2 and Decimal(threshold) < Decimal("1e-307"), threshold
+        return
+
+    raised = int(table.splitlines()[-1].split()[2])
+    expected = math.ceil(3 * gap + deviations_to_reach(Decimal(threshold)) * deviation)
+    assert raised == expected, (threshold, raised, expected)
+
+
 def generated_trace(seed, interval):
     return read_trace(run("generate", "--seed", seed, "--interval", interval,
                           "--duration", 200 * interval, "--pauses", 4, "--loss", 2))
@@ -287,6 +305,9 @@ for trace in generated + [awkward_trace(seed) for seed in range(40)]:
     name, beats = next(iter(trace.beats.items()))
     check_watch(trace, settings, name, beats[0], trace.end)
     check_watch(trace, settings, name, max(beats[-1] - 2, beats[0]), min(beats[-1] + 4, trace.end))
+
+for exponent in [*range(20, 300, 20), *range(300, 326)]:
+    check_tiny_threshold(f"1e-{exponent}")
 
 missing = set(SETTINGS + VERDICTS + OUTCOMES) - reached
 assert not missing, missing
