@@ -29,6 +29,7 @@
   which is likely a misspelled name, and a trace with no heartbeats at all.
 
 ### Detectors
+- A threshold below 1e-307 is refused, since floating point is too coarse there to date an alarm.
 - A machine is watched from its first heartbeat through the trace's last tick.
 - A heartbeat is heard before its tick is judged, so one that arrives on the deadline is in time.
 - An adaptive detector starts with two guessed gaps, a quarter of an interval (rounded down) to

@@ -3,7 +3,8 @@ import ./curve { Answers, Finite, library_gave }
 import ./forecast { Forecast, Forecaster, Model, Tuning, Window }
 import ./trace { Tick }
 
-pub type Threshold = F64 where 0.0 < it <= F64.max_value()
+// Just below this range floats start to lose digits, and an alarm could be dated many ticks wrong.
+pub type Threshold = F64 where 1e-307 <= it <= F64.max_value()
 
 // It's written KIND:THRESHOLD or, for an adaptive kind, KIND:THRESHOLD:WINDOW.
 pub data Setting { model: Model, threshold: Threshold }
@@ -26,7 +27,7 @@ fn window_suffix(window: Window) -> Text {
 
 pub Setting is FromText {
   misfit = "must be fixed:TICKS, normal:PHI[:WINDOW] or exponential:PHI[:WINDOW], "
-    + "with a threshold above 0 and a window of 2 or more"
+    + "with a threshold above 0 (at least 1e-307) and a window of 2 or more"
 
   fn read(text: Str) -> Setting? {
     (kind, rest) = text.cut(':')
