@@ -12,7 +12,7 @@ import ./practice { Recipe }
 import ./ranking { Allowance }
 import ./replay
 import ./timeline { Span }
-import ./trace { InvalidTrace, Period, Tick, Trace }
+import ./trace { Beats, InvalidTrace, Period, Tick, Trace }
 
 // Replays heartbeat traces through failure detectors. A TRACE is a file, or - for standard input.
 // Its lines are: interval TICKS, end TICK, beat MACHINE TICK... and crash MACHINE TICK.
@@ -123,7 +123,36 @@ fn watch(trace: Trace, name: Str, settings: Settings, options: Watch) {
   print_with(add => timeline.write(detectors, machine, trace.end, span, add))
 }
 
+spec fn Command.min_deviation(self) -> Period? {
+  match self {
+    :generate(_) => none
+    :compare(_, _, options) => options.min_deviation
+    :alarms(_, _, options) => options.min_deviation
+    :watch(_, _, _, options) => options.min_deviation
+  }
+}
+
+spec fn was_read(beats: Beats, end: Tick) -> Bool {
+  any trace.parse(_) returned input {
+    end == input.end and any machine in input.machines { machine.beats == beats }
+  }
+}
+
 fn run(command: Command) {
+  // All that a detector is told of the trace beforehand is its interval, so neither a crash nor a
+  // later heartbeat can reach it through its tuning.
+  claim before Detector.new(_, told) {
+    any trace.parse(_) returned input {
+      told.interval == input.interval
+        and told.min_deviation == (command.min_deviation() else max(input.interval / 20, 1))
+    }
+  }
+
+  // It then hears a machine's heartbeats just as they were read, up to the trace's own end, so a
+  // crash can't reach it that way either.
+  claim before replay.alarms(_, beats, end) { was_read(beats, end) }
+  claim before replay.Playback.new(_, beats, end) { was_read(beats, end) }
+
   match command {
     :generate(recipe) => print_with(add => practice.write(recipe, add))
     :compare(file, settings, options) => compare(read_trace(file), settings, options)
