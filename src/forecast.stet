@@ -76,10 +76,20 @@ fn History.deviation(self) -> F64 {
 }
 
 pub type Forecaster { model: Model, min_deviation: Period, history: History }
+  claim @history.gaps.size <= @model.capacity()
+
+spec fn Model.capacity(self) -> Int {
+  match self {
+    :fixed => 0
+    :exponential(window) | :normal(window) => window
+  }
+}
 
 // An adaptive forecaster starts from two guessed gaps, a quarter of an interval to either side of
 // it, which are forgotten like any others.
 pub fn Forecaster.new(model: Model, tuning: Tuning) -> Forecaster {
+  claim result.model == model and result.min_deviation == tuning.min_deviation
+
   var forecaster = Forecaster { model, min_deviation: tuning.min_deviation, history: History {} }
   forecaster.learn(tuning.interval - tuning.interval / 4)
   forecaster.learn(tuning.interval + tuning.interval / 4)
@@ -87,6 +97,11 @@ pub fn Forecaster.new(model: Model, tuning: Tuning) -> Forecaster {
 }
 
 pub fn Forecaster.learn(edit self, gap: Gap) {
+  // Every gap is learned, and one is only forgotten when the setting's window is full.
+  claim @model == old @model and @min_deviation == old @min_deviation
+  spec heard = (old @history.gaps).items() + [gap]
+  claim @history.gaps.items() == heard[max(heard.size - @model.capacity(), 0)..]
+
   match @model {
     :fixed => {}
     :exponential(window) | :normal(window) => @history.add(gap, window)
