@@ -16,6 +16,17 @@ pub fn render(trace: Trace, scores: [Score], allowance: Allowance) -> Text {
       }
   }
 
+  // A tie goes to fewer false alarms, and then to the earlier setting.
+  claim before recommendation(chosen) {
+    any at, score in scores {
+      identical(score, chosen) and every i, other in scores {
+        if is_acceptable(other, allowance) and other.total_delay == chosen.total_delay {
+          (chosen.false_alarms, at) <= (other.false_alarms, i)
+        }
+      }
+    }
+  }
+
   // One is recommended whenever there's a crash to compare them by, and one is acceptable.
   claim if succeeds {
     (recommendation called)
