@@ -5,8 +5,16 @@
   trace for any setting to notice leaves no best setting.
 - **Is an early accusation also a detection?** If a machine is accused while it's healthy, and then
   crashes before it's heard again, that counts as a false alarm and as a detection with no delay.
+  So with a large enough allowance, a setting that accuses nearly all the time is called best. The
+  alternative is to limit the time accused as well.
 - **Can a machine come back?** No. It crashes at most once, and a heartbeat that arrives after its
   crash is taken to have been on its way. A restarted machine needs a new name.
+- **Is an alarm dated by the computed suspicion, or the exact one?** By the computed one, since the
+  spec names erfc. They can be a tick apart once a silence lasts around a trillion ticks. The
+  alternative is higher precision than erfc has.
+- **Are two names that look alike one machine?** Only if their bytes are the same. So a zero-width
+  space, or an accent that's typed another way, makes a second machine. The alternative is to merge
+  or refuse such names.
 
 ## Rules that must always hold
 1. A detector never sees future heartbeats or the true crash times.
@@ -51,6 +59,6 @@
 ### Practice traces
 - The same options always give the same trace.
 - Every machine is heard at tick 0. Half of them crash by default, rounded up, each between 50% and
-  90% of the way through.
+  90% of the way through. Those limits are rounded outward to whole ticks.
 - Jitter grows evenly from the first machine to the last, and heartbeats never overtake each other.
 - A pause lasts up to two intervals, and puts off all of that machine's later heartbeats.

@@ -69,7 +69,8 @@ A ! marks suspicion that has reached its threshold.
 ```
 
 Each command has `--help`. It exits with 1 for a mistake in the trace, 2 for a wrong argument or a
-file that can't be read, and 3 if its output was lost.
+file that can't be read, and 3 if its report or trace couldn't be written. A closed pipe ends it
+quietly with 141.
 
 ## The detectors
 A detector raises an alarm when its suspicion reaches the threshold, and clears it at the next
@@ -92,7 +93,9 @@ These hold for any trace and setting, whenever the code returns. Those about sus
 the C code gives an input the same answer each time, and not that its answers are right or in order.
 - **No future.** Suspicion at a tick comes from the heartbeats up to that tick alone, both for the
   alarms and for each reading that `watch` takes. If two machines' heartbeats have been the same so
-  far, so have their alarms. The replay isn't passed the crash times, so it can't use them.
+  far, so have their alarms.
+- **No crash times.** Every command tunes its detectors by the interval and `--min-deviation` alone,
+  and replays a machine's heartbeats just as they were read, up to the trace's end.
 - **Suspicion never falls** from one tick to a later one, unless a heartbeat arrives.
 - **Alarms.** One stands at just the ticks at which suspicion reaches the threshold. It's dated to
   the first such tick of its silence, and cleared by the next heartbeat. No silence has two.
@@ -104,12 +107,16 @@ the C code gives an input the same answer each time, and not that its answers ar
   is within the allowance and misses no crash. No other such setting has less delay, and a tie goes
   to fewer false alarms and then to the earlier one. It recommends one if a machine crashed and any
   setting qualifies.
-- **The running sums** behind a mean and a deviation are always those of the gaps that are kept.
+- **The window.** An adaptive detector learns every gap, and keeps the latest ones, as many as its
+  setting says. The running sums behind its mean and deviation are always those of these gaps.
 
 ### Where the proofs stop
 They start at a trace that's been read, and end at numbers that are yet to be printed. "Suspicion"
 is the floating-point number that the program works out. The claims share its formulas with the
 code, so they'd still hold if a mean, a deviation or the C code's score were wrong.
+
+That number has about 16 digits. So an alarm can be a tick away from where exact arithmetic would
+put it, which starts to show when a silence lasts around a trillion ticks.
 
 ### Checked at run time
 A machine's heartbeats are in order, and none is after the end. A score from C is never negative or
@@ -117,13 +124,15 @@ NaN. A forecast is in range, and no sum overflows. If one of these were false, t
 stop with a panic.
 
 ### Only tested
-- **The formulas,** and that a detector learns every gap and keeps its setting's window of them.
-  Whole replays are compared with a detector that's asked at every tick.
+- **The formulas,** and the two gaps that a detector starts from. Whole replays are compared with a
+  detector that's asked at every tick.
+- **The worst delay and the time accused,** and that `alarms` and `watch` use the settings and the
+  machine that you name.
 - **What's printed.** test/reference.py works out each row of `alarms` and `watch`, and `compare`'s
   counts, time accused, delays and best setting, in 60-digit decimals. Its thresholds run from 1e-20
   to a million, on both sides of the switch of formulas and of the underflow. It also checks
   that `alarms` lists every alarm with the right verdict, and that `watch` puts each reading in the
-  right row and column.
+  right row and column. For thresholds down to 1e-307, it checks an alarm's tick.
 - **Printed suspicion never falls,** and is never overstated. That's tried on drawn values, and
   float by float where a digit turns or the form changes to an exponent.
 - Reading traces and settings, the default settings, `--min-deviation`, generating traces, the
