@@ -234,6 +234,7 @@ pub proof fn readings_never_fall(playback: Playback, answers: Answers, earlier: 
         <= suspicion_at(playback.detector, answers, playback.beats, later)
     }
   } by {
+    // Both ticks are in the same silence, so they have the same forecast.
     heard_in_silence(playback.beats, i, earlier)
     heard_in_silence(playback.beats, i, later)
     spec current = playback.silences[i]
@@ -277,6 +278,7 @@ pub proof fn alarms_ignore_the_future(
     heard_earlier(other, tick, now)
   }
 
+  // So the two machines have been suspected at the same ticks.
   prove every tick in 0..=now {
     is_suspected(detector, answers, beats, tick) == is_suspected(detector, answers, other, tick)
   }
@@ -292,7 +294,6 @@ pub proof fn alarms_ignore_the_future(
     } by {
       last_heard_is_latest(alarm, beats, alarm.raised)
       prove other[0] <= alarm.raised
-      prove is_suspected(detector, answers, other, alarm.raised)
       prove every twin in theirs {
         if twin.stands_at(alarm.raised) {
           twin.last_heard == alarm.last_heard and twin.raised == alarm.raised
