@@ -1,23 +1,12 @@
 # Notes
 ## Open questions about the spec
-- **What is the "error allowance"?** It's taken to be a count of false alarms over the whole trace,
-  0 unless given. A missed crash is never allowed, so a crash that comes too near the end of the
-  trace for any setting to notice leaves no best setting.
-- **Is an early accusation also a detection?** If a machine is accused while it's healthy, and then
-  crashes before it's heard again, that counts as a false alarm and as a detection with no delay.
-  So with a large enough allowance, a setting that accuses nearly all the time is called best. The
-  alternative is to limit the time accused as well.
-- **Can a machine come back?** No. It crashes at most once, and a heartbeat that arrives after its
-  crash is taken to have been on its way. A restarted machine needs a new name.
-- **Is an alarm dated by the computed suspicion, or the exact one?** By the computed one, since the
-  spec names erfc. They can be a tick apart once a silence lasts around a trillion ticks. The
-  alternative is higher precision than erfc has.
-- **Are two names that look alike one machine?** Only if their bytes are the same. So a zero-width
-  space, or an accent that's typed another way, makes a second machine. The alternative is to merge
-  or refuse such names.
+- **Where does `tune --check` say that nothing crashed?** The ticket has no case of it. For the first
+  trace, the sentence ends that trace's report, and the check follows it. It's never said of the
+  check trace, where nothing is marked best anyway, so a row can hold there with no crash to detect.
 
 ## Rules that must always hold
-1. A detector never sees future heartbeats or the true crash times.
+1. A detector never sees future heartbeats or the true crash times. Only the choice among settings,
+   by `compare` or `tune`, is made with hindsight.
 2. Suspicion never falls during an unbroken silence, even when probabilities become too small to
    represent.
 3. Each alarm is dated to the first whole tick that reaches its threshold, and no silence that
@@ -26,11 +15,18 @@
    detected or missed.
 5. The setting that's called best is within the allowance and misses no crash, and no other such
    setting that was tested is quicker.
+6. If any candidate of a `tune` row's kind and window is within the allowance and misses no crash,
+   the row's setting is such a one, and no other is quicker.
+7. Giving a setting that `tune` printed to `compare`, with the same trace and `--min-deviation`,
+   gives exactly that row's numbers.
+8. The check trace never changes which settings are found, or which is called best.
 
 ## Other rules
 ### Traces
 - `interval` and `end` are each required once. Lines may come in any order, and `#` starts a comment.
 - Any Unicode space separates words, including a no-break space.
+- Names match by their bytes, so two that only look alike are two machines.
+- A machine crashes at most once. A heartbeat that arrives after its crash was already on its way.
 - A tick is from 0 to 4,000,000,000,000,000, so that floating point holds it exactly.
 - Heartbeats are sorted, and two from one machine on the same tick count as one.
 - A heartbeat or a crash after the end is refused. So is a crash of a machine with no heartbeats,
@@ -38,6 +34,7 @@
 
 ### Detectors
 - A threshold below 1e-307 is refused, since floating point is too coarse there to date an alarm.
+- An alarm is dated by the computed suspicion, and not by the exact one.
 - A machine is watched from its first heartbeat through the trace's last tick.
 - A heartbeat is heard before its tick is judged, so one that arrives on the deadline is in time.
 - An adaptive detector starts with two guessed gaps, a quarter of an interval (rounded down) to
@@ -47,6 +44,9 @@
   which by default is a twentieth of the interval, rounded down, and at least 1.
 
 ### Scoring
+- The allowance is a count of false alarms over the whole trace, 0 unless given. It doesn't limit
+  the time accused, and never excuses a missed crash.
+- An early accusation that stands through a crash is both a false alarm and a detection with no delay.
 - A machine is down from the tick of its crash, so an alarm on that tick is true.
 - An alarm that's raised after a crash, and then cleared by a delayed heartbeat, is neither a false
   alarm nor a detection.
@@ -55,6 +55,23 @@
 - If nothing crashed, or no setting qualifies, `compare` says why none is best, and exits with 0.
 - `watch` cuts suspicion short, and doesn't round it.
 - `watch` always shows the last tick of its span, even if that takes a shorter step.
+
+### Tuning
+- Allowances default to 0, and windows to 100. Each list is sorted, and repeats count once. An empty
+  item, a negative allowance or a window below 2 is a wrong argument.
+- Each allowance has a row for fixed, then exponential at each window, then normal at each window.
+- The candidates are every whole number from 1 for fixed, and every multiple of 0.001 from 0.001 to
+  1,000,000 for the others.
+- A row shows the candidate with the least mean delay among those that are within the allowance and
+  miss no crash. A tie goes to fewer false alarms, and then to the lower threshold.
+- If nothing crashed, or all those within the allowance miss a crash, it shows the lowest within the
+  allowance. If none is within the allowance, it shows the highest.
+- Each allowance's best row is marked by `compare`'s rule. Finding no best exits with 0, and is only
+  explained if nothing crashed.
+- `--check` scores the same settings as `compare` would on the second trace, with that trace's own
+  interval. Nothing is marked best there, and a row with neither remark says "held".
+- Either trace may be `-`, but not both. They're read in order, before anything is printed, and the
+  first failure is the one reported. A mistake in the second says "check trace".
 
 ### Practice traces
 - The same options always give the same trace.
