@@ -150,7 +150,7 @@ pub fn latest_beat(beats: Beats, tick: Tick) -> Int {
 }
 
 // Returns the silence that follows each heartbeat.
-fn silences(untrained: Forecaster, beats: Beats, end: Tick) -> List<Silence> {
+pub fn silences(untrained: Forecaster, beats: Beats, end: Tick) -> List<Silence> {
   require beats[beats.size - 1] <= end
 
   claim result.size == beats.size
