@@ -9,7 +9,7 @@ import ./trace { Machine, Tick }
 pub type Outline {
   peaks: List<Finite>,  // The greatest lateness that each silence reached in health, sorted.
   last: Silence,        // Only an alarm in this one is never cleared, and so can detect a crash.
-  crash: Tick?,
+  pub readonly crash: Tick?,
 }
 
 pub fn Outline.new(untrained: Forecaster, machine: Machine, end: Tick) -> Outline {

@@ -1,0 +1,87 @@
+import ./judge { Score }
+import ./trace { Machine, Tick }
+
+fn found(model: Model, text: Str, allowance: Allowance) -> Text {
+  sample = trace.parse(text) catch _ { panic("not a trace") }
+  tuning = Tuning { interval: sample.interval, min_deviation: 1 }
+  "{Search.new(model, tuning, sample).quickest(allowance)}"
+}
+
+test "a larger allowance buys a quicker threshold" {
+  sample = "interval 10\nend 99\nbeat a 0 10 40 60\ncrash a 61"
+  expect [0, 1, 2, 3].map(allowance => found(:fixed, sample, allowance))
+    == ["fixed:30", "fixed:20", "fixed:10", "fixed:1"]
+}
+
+test "a tie goes to fewer false alarms, and then to the lower threshold" {
+  // An alarm by tick 150 has no delay, and only one on that very tick isn't false. Each exponential
+  // threshold from 0.473 to 0.482 raises it then.
+  sample = "interval 10\nend 200\nbeat a 0 10 30 100\ncrash a 150"
+  expect found(:fixed, sample, 9) == "fixed:50"
+  expect found(:exponential(2), sample, 9) == "exponential:0.473:2"
+}
+
+test "with no crash to detect in time, it's the lowest threshold within the allowance" {
+  sample = "interval 10\nend 45\nbeat a 0 10 40"
+  expect found(:fixed, sample, 1) == "fixed:10"
+  expect found(:fixed, "{sample}\ncrash a 45", 1) == "fixed:10"
+}
+
+test "with nothing within the allowance, it's the highest threshold, but a timeout has no limit" {
+  sample = "interval 1\nend {max_tick}\nbeat a 0"
+  expect found(:exponential(2), sample, 0) == "exponential:1000000:2"
+  expect found(:normal(2), sample, 0) == "normal:1000000:2"
+  expect found(:fixed, sample, 0) == "fixed:4000000000000001"
+}
+
+type Thousandths = Int where 1 <= it <= 1_000_000_000
+
+test "a candidate is the setting that its decimal reads as" (step: Thousandths) {
+  decimal = "{step / 1000}.{(step % 1000).zero_pad(3)}"
+  setting = candidate(:normal(100), step)
+  expect Setting.read("normal:{decimal}") == setting
+  expect "{setting}" == "normal:{decimal.without_trailing_zeros()}"
+}
+
+// These limits keep every silence short enough that a few thousand candidates cover them all.
+type EarlyTick = Int where 0 <= it <= 30
+type FewAlarms = Int where 0 <= it <= 5
+data Sketch { first: EarlyTick, others: [EarlyTick?; 4], crash: EarlyTick? }
+
+fn sketched(sketches: [Sketch]) -> Trace {
+  machines = sketches.map(sketch => {
+    var beats: List<Tick> = sketch.others.filter_map(tick => tick.map(each => Tick(each)))
+    beats.push(sketch.first)
+    beats.sort()
+    beats.dedup()
+    Machine { name: "a", beats, crash: sketch.crash.map(tick => Tick(tick)) }
+  })
+
+  Trace { interval: 8, end: 34, machines }
+}
+
+// Replays each candidate in turn, up to the first that's too patient to raise any alarm.
+fn plain_quickest(model: Model, tuning: Tuning, sample: Trace, allowance: Allowance) -> Setting {
+  var within = List<Score>(), count = 0
+  loop {
+    count += 1
+    threshold = if model is :fixed { F64(count) } else { F64(count) / 1000.0 }
+    score = judge.score(Detector.new(Setting { model, threshold }, tuning), sample)
+    if score.false_alarms <= allowance { within.push(score) }
+    if score.false_alarms == 0 and score.detected == 0 { break }
+  }
+
+  best = within
+    .filter(score => score.missed == 0 and score.detected > 0)
+    .min_by(score => (score.total_delay, score.false_alarms, score.setting.threshold))
+  best?.setting else within[0].setting
+}
+
+test "the search agrees with trying every candidate" (sketches: [Sketch; 2], allowance: FewAlarms) {
+  sample = sketched(sketches)
+  tuning = Tuning { interval: 8, min_deviation: 20 }
+  for model in [Model.fixed, Model.exponential(3), Model.normal(2)] {
+    expect Search.new(model, tuning, sample).quickest(allowance)
+      == plain_quickest(model, tuning, sample, allowance)
+  }
+}
