@@ -6,6 +6,10 @@ import ./trace { Trace }
 
 const bar_width = 10
 
+pub const best_mark = "<- best"
+pub const upper_headings: List<Text> = ["", "false", "time", "missed", "mean", "worst"]
+pub const lower_headings: List<Text> = ["setting", "alarms", "accused", "crashes", "delay", "delay"]
+
 pub fn render(trace: Trace, scores: [Score], allowance: Allowance) -> Text {
   // The setting that's recommended was tested and is acceptable, and no other such one is quicker.
   claim before recommendation(chosen) {
@@ -34,26 +38,15 @@ pub fn render(trace: Trace, scores: [Score], allowance: Allowance) -> Text {
         and scores.any(score => is_acceptable(score, allowance)))
   }
 
-  crashes = trace.machines.count(machine => machine.crash is not none)
+  crashes = trace.crashes()
   best = if crashes == 0 { none } else { ranking.best(scores, allowance) }
   healthy_ticks = judge.healthy_ticks(trace)
   chart = Chart.new(scores)
 
-  var rows: List<List<Text>> = [
-    ["", "false", "time", "missed", "mean", "worst"],
-    ["setting", "alarms", "accused", "crashes", "delay", "delay", chart_heading],
-  ]
+  var rows: List<List<Text>> = [upper_headings, lower_headings + [chart_heading]]
   for at, score in scores {
-    rows.push([
-      "{score.setting}",
-      "{score.false_alarms}",
-      percentage(score.wrong_ticks, healthy_ticks),
-      "{score.missed}",
-      format_mean_delay(score) else "-",
-      if score.detected > 0 { "{score.worst_delay}" } else { "-" },
-      chart.bars(score),
-      if best == at { "<- best" } else { remark(score, allowance) },
-    ])
+    verdict = if best == at { best_mark } else { remark(score, allowance) else "" }
+    rows.push(cells(score, healthy_ticks) + [chart.bars(score), Text(verdict)])
   }
 
   body = unicode.format_table(rows, [:left, :right, :right, :right, :right, :right])
@@ -63,13 +56,26 @@ pub fn render(trace: Trace, scores: [Score], allowance: Allowance) -> Text {
     why_none_is_best(scores, allowance, crashes)
   }
 
-  "{summary(trace, crashes)}\n\n{body}\nAllowance: {count_false_alarms(allowance)}.\n{outcome}\n"
+  "{summary(trace)}\n\n{body}\nAllowance: {count_false_alarms(allowance)}.\n{outcome}\n"
 }
 
-fn summary(trace: Trace, crashes: Int) -> Text {
+pub fn summary(trace: Trace) -> Text {
   machines = trace.machines.size.with_noun("machine", "machines")
   beats = trace.machines.sum(machine => machine.beats.size).with_noun("heartbeat", "heartbeats")
-  "{machines}, {beats} and {crashes.with_noun("crash", "crashes")}, up to tick {trace.end}."
+  crashes = trace.crashes().with_noun("crash", "crashes")
+  "{machines}, {beats} and {crashes}, up to tick {trace.end}."
+}
+
+// Returns a score's cell for each heading.
+pub fn cells(score: Score, healthy_ticks: i128) -> List<Text> {
+  [
+    "{score.setting}",
+    "{score.false_alarms}",
+    percentage(score.wrong_ticks, healthy_ticks),
+    "{score.missed}",
+    format_mean_delay(score) else "-",
+    if score.detected > 0 { "{score.worst_delay}" } else { "-" },
+  ]
 }
 
 fn count_false_alarms(count: Int) -> Text { count.with_noun("false alarm", "false alarms") }
@@ -93,9 +99,8 @@ fn format_ratio(numerator: i128, denominator: i128, places: Size) -> Text {
   "{units / scale}.{(units % scale).zero_pad(places)}"
 }
 
-fn remark(score: Score, allowance: Allowance) -> Str {
-  objection = ranking.objection(score, allowance) else return ""
-  match objection {
+pub fn remark(score: Score, allowance: Allowance) -> Str? {
+  match try ranking.objection(score, allowance) {
     :too_many_false_alarms => "over allowance"
     :missed_a_crash => "missed a crash"
   }
@@ -107,10 +112,12 @@ fn recommendation(score: Score) -> Text {
     + " and a mean delay of {delay} ticks."
 }
 
+pub const nothing_crashed =
+  "No setting is best: no machine crashed, so there are no delays to compare."
+
 fn why_none_is_best(scores: [Score], allowance: Allowance, crashes: Int) -> Text {
-  reason = if crashes == 0 {
-    "no machine crashed, so there are no delays to compare"
-  } else if scores.all(score => score.false_alarms > allowance) {
+  if crashes == 0 { return nothing_crashed }
+  reason = if scores.all(score => score.false_alarms > allowance) {
     "each one is over the allowance. Try higher thresholds, or a larger --allow"
   } else {
     "each one within the allowance missed a crash. Try a longer trace"

@@ -20,6 +20,8 @@ pub data Trace {
   machines: List<Machine>,
 }
 
+pub fn Trace.crashes(self) -> Int { @machines.count(machine => machine.crash is not none) }
+
 pub type Problem =
   | not_utf8
   | bad_line
