@@ -5,14 +5,17 @@ import system
 import ./alarm_report
 import ./comparison
 import ./curve { Answers, library_gave }
-import ./detector { Detector, Setting }
+import ./detector { Detector, Setting, default_window }
 import ./forecast { Tuning }
 import ./judge
+import ./number_lists { Allowances, Windows }
 import ./practice { Recipe }
 import ./ranking { Allowance }
 import ./replay
 import ./timeline { Span }
 import ./trace { Beats, InvalidTrace, Period, Tick, Trace }
+import ./tune_report
+import ./tuner
 
 // Replays heartbeat traces through failure detectors. A TRACE is a file, or - for standard input.
 // Its lines are: interval TICKS, end TICK, beat MACHINE TICK... and crash MACHINE TICK.
@@ -20,6 +23,7 @@ import ./trace { Beats, InvalidTrace, Period, Tick, Trace }
 type Command =
   | generate(Recipe)  // print a practice trace
   | compare(trace: cli.FileOrDash, setting: List<Setting>, Compare)  // find the best setting
+  | tune(trace: cli.FileOrDash, Tune)  // find each detector's quickest threshold
   | alarms(trace: cli.FileOrDash, setting: Setting, Alarms)  // list one setting's alarms
   | watch(trace: cli.FileOrDash, machine: Text, setting: Settings, Watch)  // see suspicion rise
 
@@ -27,6 +31,16 @@ type Settings = List<Setting> where it.size > 0
 
 data Compare {
   allow: Allowance = 0,    // how many false alarms the best setting may raise
+  min_deviation: Period?,  // the least deviation that a normal detector assumes (interval / 20)
+}
+
+data Tune {
+  // how many false alarms a setting may raise
+  allow: Allowances = Allowances { items: [0] },
+
+  // how many gaps an adaptive detector remembers
+  window: Windows = Windows { items: [default_window] },
+
   min_deviation: Period?,  // the least deviation that a normal detector assumes (interval / 20)
 }
 
@@ -45,6 +59,10 @@ Command is cli.Cli
 
 Compare is cli.Cli {
   allow as "--allow N", min_deviation as "--min-deviation TICKS"
+}
+
+Tune is cli.Cli {
+  allow as "--allow N,...", window as "--window N,...", min_deviation as "--min-deviation TICKS"
 }
 
 Alarms is cli.Cli { min_deviation as "--min-deviation TICKS" }
@@ -107,6 +125,12 @@ fn compare(trace: Trace, chosen: List<Setting>, options: Compare) {
   print(comparison.render(trace, scores, options.allow))
 }
 
+fn tune(trace: Trace, options: Tune) {
+  models = tuner.models(options.window.items)
+  rounds = tuner.tune(trace, tuning(trace, options.min_deviation), models, options.allow.items)
+  print(tune_report.render(trace, rounds))
+}
+
 fn list_alarms(trace: Trace, setting: Setting, options: Alarms) {
   print(alarm_report.render(Detector.new(setting, tuning(trace, options.min_deviation)), trace))
 }
@@ -127,6 +151,7 @@ spec fn Command.min_deviation(self) -> Period? {
   match self {
     :generate(_) => none
     :compare(_, _, options) => options.min_deviation
+    :tune(_, options) => options.min_deviation
     :alarms(_, _, options) => options.min_deviation
     :watch(_, _, _, options) => options.min_deviation
   }
@@ -156,6 +181,7 @@ fn run(command: Command) {
   match command {
     :generate(recipe) => print_with(add => practice.write(recipe, add))
     :compare(file, settings, options) => compare(read_trace(file), settings, options)
+    :tune(file, options) => tune(read_trace(file), options)
     :alarms(file, setting, options) => list_alarms(read_trace(file), setting, options)
     :watch(file, name, settings, options) => watch(read_trace(file), name, settings, options)
   }

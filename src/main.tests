@@ -9,9 +9,17 @@ const sample = """
   crash db 480
   """
 
+const pause = """
+  interval 100
+  end 1000
+  beat web 0 100 200 300 520 600 700 800 900 1000
+  beat db 50 150 250 350 450
+  crash db 480
+  """
+
 // Runs a test's commands on a machine that starts with these files.
 fn with_tool(scene: fn()) {
-  scenarios.run(main, autostart: false, files: [("in", sample)], scene)
+  scenarios.run(main, autostart: false, files: [("in", sample), ("pause.trace", pause)], scene)
 }
 
 fn printed(lines: Str) -> CommandResult { CommandResult { stdout: "{lines}\n" } }
@@ -214,5 +222,134 @@ test "a reader that goes away ends the tool with 141" with scenarios {
     process = start_command("alarms in fixed:150")
     process.close_output()
     expect process.wait_for_exit(1m) == 141
+  })
+}
+
+test "tune finds each kind's quickest threshold, and marks the best" with scenarios {
+  with_tool(() => {
+    expect run_command("tune pause.trace") == printed("""
+      2 machines, 15 heartbeats and 1 crash, up to tick 1000.
+
+                                 false     time   missed   mean  worst
+      allow  setting            alarms  accused  crashes  delay  delay
+          0  fixed:220               0       0%        0  190.0    190
+          0  exponential:0.952       0       0%        0  190.0    190
+          0  normal:13.584           0       0%        0  179.0    179  <- best
+      """)
+  })
+}
+
+test "tune has a row for each allowance, kind and window, in order" with scenarios {
+  input = """
+    interval 100
+    end 1500
+    beat calm 0 100 200 300 400 500 600
+    crash calm 610
+    beat noisy 0 80 210 290 430 500 650 720 860 940 1100 1180 1320 1400
+    """
+  with_tool(() => {
+    expect run_command("tune - --allow 2,0,2 --window 100,3 --min-deviation 20", input: input)
+      == printed("""
+        2 machines, 21 heartbeats and 1 crash, up to tick 1500.
+
+                                     false     time   missed   mean  worst
+        allow  setting              alarms  accused  crashes  delay  delay
+            0  fixed:160                 0       0%        0  150.0    150
+            0  exponential:0.715:3       0       0%        0  155.0    155
+            0  exponential:0.667         0       0%        0  144.0    144
+            0  normal:1.661:3            0       0%        0  131.0    131
+            0  normal:1.421              0       0%        0  126.0    126  <- best
+            2  fixed:140                 2    1.42%        0  130.0    130
+            2  exponential:0.625:3       2    1.42%        0  134.0    134
+            2  exponential:0.616         2    0.99%        0  132.0    132
+            2  normal:1.345:3            2    0.62%        0  124.0    124  <- best
+            2  normal:1.346              2    0.24%        0  124.0    124
+        """)
+  })
+}
+
+test "tune spends no false alarm that doesn't buy time" with scenarios {
+  input = """
+    interval 100
+    end 900
+    beat a 0 100 250 350
+    crash a 600
+    """
+  with_tool(() => {
+    expect run_command("tune - --allow 0,4", input: input) == printed("""
+      1 machine, 4 heartbeats and 1 crash, up to tick 900.
+
+                                 false     time   missed   mean  worst
+      allow  setting            alarms  accused  crashes  delay  delay
+          0  fixed:250               0       0%        0    0.0      0  <- best
+          0  exponential:0.984       0       0%        0    0.0      0
+          0  normal:7.604            0       0%        0    0.0      0
+          4  fixed:250               0       0%        0    0.0      0  <- best
+          4  exponential:0.984       0       0%        0    0.0      0
+          4  normal:7.604            0       0%        0    0.0      0
+      """)
+  })
+}
+
+test "tune shows the lowest threshold within the allowance if nothing crashed" with scenarios {
+  input = """
+    interval 100
+    end 560
+    beat a 0 100 230 330 500
+    """
+  with_tool(() => {
+    expect run_command("tune - --allow 0,1,9", input: input) == printed("""
+      1 machine, 5 heartbeats and 0 crashes, up to tick 560.
+
+                                 false     time   missed   mean  worst
+      allow  setting            alarms  accused  crashes  delay  delay
+          0  fixed:170               0       0%        0      -      -
+          0  exponential:0.693       0       0%        0      -      -
+          0  normal:3.124            0       0%        0      -      -
+          1  fixed:130               1    7.13%        0      -      -
+          1  exponential:0.561       1    5.88%        0      -      -
+          1  normal:1.11             1    6.24%        0      -      -
+          9  fixed:1                 5   99.11%        0      -      -
+          9  exponential:0.001       5   99.11%        0      -      -
+          9  normal:0.001            5   64.17%        0      -      -
+
+      No setting is best: no machine crashed, so there are no delays to compare.
+      """)
+  })
+}
+
+test "tune says when a kind has no acceptable threshold" with scenarios {
+  input = """
+    interval 10
+    end 5100
+    beat a 0 10 20 30 5030 5040 5050 5060 5070 5080 5090 5100
+    beat b 5000 5010 5020
+    crash b 5025
+    """
+  with_tool(() => {
+    expect run_command("tune - --allow 0,1 --window 2", input: input) == printed("""
+      2 machines, 15 heartbeats and 1 crash, up to tick 5100.
+
+                                     false     time   missed   mean  worst
+      allow  setting                alarms  accused  crashes  delay  delay
+          0  fixed:5000                  0       0%        1      -      -  missed a crash
+          0  exponential:217.104:2       0       0%        1      -      -  missed a crash
+          0  normal:1000000:2            1   55.48%        1      -      -  over allowance
+          1  fixed:10                    1   97.35%        0    5.0      5  <- best
+          1  exponential:0.391:2         1   97.35%        0    5.0      5
+          1  normal:0.161:2              1   97.35%        0    5.0      5
+      """)
+  })
+}
+
+test "tune refuses a bad list or file with 2, and a bad trace with 1" with scenarios {
+  with_tool(() => {
+    for arguments in ["in --allow 1,,2", "in --allow -1", "in --window 5,", "in --window 1", "x"] {
+      run = run_command("tune {arguments}")
+      expect run.exit_code == 2 and run.stdout == ""
+    }
+
+    expect run_command("tune -", input: "end 5\nend 6")
+      == refused(1, "line 2: the end was already given")
   })
 }

@@ -1,0 +1,10 @@
+test "a list is sorted by value, and a repeat counts once" {
+  expect Allowances.read("10,0,9,10") == Allowances { items: [0, 9, 10] }
+  expect Windows.read("100,2,100") == Windows { items: [2, 100] }
+}
+
+test "a list with an empty or unfit item is refused" {
+  text = each("", ",", "3,", ",3", "3,,4", "3,-1", "3, 4", "2.5", "x", "9223372036854775808")
+  expect Allowances.read(text) is none and Windows.read(text) is none
+  expect Windows.read(each("0", "1", "5,1")) is none
+}

@@ -1,0 +1,35 @@
+// Shows the settings that were found for each allowance, in `compare`'s columns.
+import unicode
+import ./comparison { best_mark, lower_headings, remark, summary, upper_headings }
+import ./judge
+import ./ranking
+import ./trace { Trace }
+import ./tuner { Round }
+
+pub fn render(trace: Trace, rounds: [Round]) -> Text {
+  has_crash = trace.crashes() > 0
+  body = format_rounds(trace, rounds, round => verdicts(round, has_crash))
+  ending = if has_crash { "" } else { "\n{comparison.nothing_crashed}\n" }
+  "{summary(trace)}\n\n{body}{ending}"
+}
+
+fn verdicts(round: Round, has_crash: Bool) -> List<Text> {
+  best = if has_crash { ranking.best(round.scores, round.allowance) } else { none }
+  List.filled_by(round.scores.size, at => {
+    Text(if best == at { best_mark } else { remark(round.scores[at], round.allowance) else "" })
+  })
+}
+
+// `verdicts_of` gives the last cell of each of a round's rows.
+fn format_rounds(trace: Trace, rounds: [Round], verdicts_of: fn(Round) -> List<Text>) -> Text {
+  healthy_ticks = judge.healthy_ticks(trace)
+  var rows: List<List<Text>> = [[""] + upper_headings, ["allow"] + lower_headings]
+  for round in rounds {
+    for at, verdict in verdicts_of(round) {
+      cells = comparison.cells(round.scores[at], healthy_ticks)
+      rows.push(["{round.allowance}"] + cells + [verdict])
+    }
+  }
+
+  unicode.format_table(rows, [:right, :left, :right, :right, :right, :right, :right])
+}
