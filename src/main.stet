@@ -42,6 +42,7 @@ data Tune {
   window: Windows = Windows { items: [default_window] },
 
   min_deviation: Period?,  // the least deviation that a normal detector assumes (interval / 20)
+  check: cli.FileOrDash?,  // a second trace, to see whether the settings hold on it
 }
 
 data Alarms {
@@ -62,7 +63,10 @@ Compare is cli.Cli {
 }
 
 Tune is cli.Cli {
-  allow as "--allow N,...", window as "--window N,...", min_deviation as "--min-deviation TICKS"
+  allow as "--allow N,...",
+  window as "--window N,...",
+  min_deviation as "--min-deviation TICKS",
+  check as "--check TRACE"
 }
 
 Alarms is cli.Cli { min_deviation as "--min-deviation TICKS" }
@@ -90,6 +94,10 @@ fn read_trace(file: cli.FileOrDash) -> Trace {
     place = if line is some(number) { "line {number}: " } else { "" }
     fail Failure.bad_trace("{place}{problem.message()}")
   }
+}
+
+fn read_check_trace(file: cli.FileOrDash) -> Trace {
+  read_trace(file) catch :bad_trace(message) { fail Failure.bad_trace("check trace: {message}") }
 }
 
 fn tuning(trace: Trace, min_deviation: Period?) -> Tuning {
@@ -125,10 +133,24 @@ fn compare(trace: Trace, chosen: List<Setting>, options: Compare) {
   print(comparison.render(trace, scores, options.allow))
 }
 
-fn tune(trace: Trace, options: Tune) {
+fn tune(file: cli.FileOrDash, options: Tune) {
+  if file.file() is none and options.check is some(other) and other.file() is none {
+    fail Failure.bad_argument("only one of the two traces can be standard input")
+  }
+
+  // Both are read first, so that a mistake in the second doesn't have to wait for the search.
+  trace = read_trace(file)
+  check_trace: Trace? = if options.check is some(other) { read_check_trace(other) } else { none }
+
   models = tuner.models(options.window.items)
   rounds = tuner.tune(trace, tuning(trace, options.min_deviation), models, options.allow.items)
-  print(tune_report.render(trace, rounds))
+  var report = tune_report.render(trace, rounds)
+  if check_trace is some(second) {
+    checked = tuner.check(second, tuning(second, options.min_deviation), rounds)
+    report.add("\n{tune_report.render_check(second, checked)}")
+  }
+
+  print(report)
 }
 
 fn list_alarms(trace: Trace, setting: Setting, options: Alarms) {
@@ -181,7 +203,7 @@ fn run(command: Command) {
   match command {
     :generate(recipe) => print_with(add => practice.write(recipe, add))
     :compare(file, settings, options) => compare(read_trace(file), settings, options)
-    :tune(file, options) => tune(read_trace(file), options)
+    :tune(file, options) => tune(file, options)
     :alarms(file, setting, options) => list_alarms(read_trace(file), setting, options)
     :watch(file, name, settings, options) => watch(read_trace(file), name, settings, options)
   }

@@ -353,3 +353,92 @@ test "tune refuses a bad list or file with 2, and a bad trace with 1" with scena
       == refused(1, "line 2: the end was already given")
   })
 }
+
+test "tune --check scores the same settings on a second trace, with its own interval"
+    with scenarios {
+  input = """
+    interval 120
+    end 1400
+    beat web 0 120 240 360 590 710 830 950 1070 1190 1310
+    beat db 60 180 300 420 540
+    crash db 600
+    """
+  with_tool(() => {
+    expect run_command("tune pause.trace --allow 0,1 --check -", input: input) == printed("""
+      2 machines, 15 heartbeats and 1 crash, up to tick 1000.
+
+                                 false     time   missed   mean  worst
+      allow  setting            alarms  accused  crashes  delay  delay
+          0  fixed:220               0       0%        0  190.0    190
+          0  exponential:0.952       0       0%        0  190.0    190
+          0  normal:13.584           0       0%        0  179.0    179  <- best
+          1  fixed:100               1    8.39%        0   70.0     70  <- best
+          1  exponential:0.43        1    8.39%        0   70.0     70
+          1  normal:0.288            1    8.39%        0   70.0     70
+
+      Checked on 2 machines, 16 heartbeats and 1 crash, up to tick 1400.
+
+                                 false     time   missed   mean  worst
+      allow  setting            alarms  accused  crashes  delay  delay
+          0  fixed:220               1    0.52%        0  160.0    160  over allowance
+          0  exponential:0.952       0       0%        0  204.0    204  held
+          0  normal:13.584           0       0%        0  191.0    191  held
+          1  fixed:100              14   20.09%        0   40.0     40  over allowance
+          1  exponential:0.43        8    6.08%        0   59.0     59  over allowance
+          1  normal:0.288            3    5.77%        0   60.0     60  over allowance
+      """)
+  })
+}
+
+// Returns the words of each row of a table of `tune`, from the setting on.
+fn tuned_rows(report: Str) -> List<List<Text>> {
+  report.lines()
+    .map(line => line.words().map(word => Text(word)))
+    .filter(words => words.size > 1 and words[0].to_int() is not none and words[1].has(':'))
+    .map(words => copy words[1..])
+}
+
+test "each row of both tables has compare's numbers, with the same least deviation" with scenarios {
+  other = "interval 70\nend 640\nbeat a 0 70 150 330 400\ncrash a 410\nbeat b 500\ncrash b 505"
+  with_tool(() => {
+    report =
+      run_command("tune - --allow 0,2 --window 3 --min-deviation 40 --check in", input: other)
+    rows = tuned_rows(report.stdout)
+    expect rows.size == 12
+    for at, row in rows {
+      source = if at < 6 { "-" } else { "in" }
+      compared = run_command("compare {source} {row[0]} --min-deviation 40", input: other)
+      expect compared.stdout.lines()[4].words().list()[..6].join(" ") == row[..6].join(" ")
+    }
+  })
+}
+
+test "the check trace changes nothing in the first report" with scenarios {
+  first = each(pause, "interval 100\nend 560\nbeat a 0 100 230 330 500")
+  with_tool(() => {
+    alone = run_command("tune - --allow 0,1", input: first).stdout
+    checked = run_command("tune - --allow 0,1 --check in", input: first).stdout
+    expect checked.starts_with("{alone}\nChecked on 2 machines, 25 heartbeats")
+  })
+}
+
+test "a checked row can miss a crash, and holds if there was none to miss" with scenarios {
+  quiet = "interval 100\nend 150\nbeat a 0 100"
+  with_tool(() => {
+    expect last_line("tune in --check -", quiet).ends_with("-  held")
+    expect last_line("tune in --check -", "{quiet}\ncrash a 120").ends_with("-  missed a crash")
+  })
+}
+
+test "tune says which trace is at fault, and prints no report" with scenarios {
+  bad = "interval 100\nend 500\nbeat a 0 100 600\n"
+  with_tool(() => {
+    expect run_command("tune pause.trace --check -", input: bad)
+      == refused(1, "check trace: line 3: this is after the end of the trace")
+    expect run_command("tune - --check pause.trace", input: bad)
+      == refused(1, "line 3: this is after the end of the trace")
+    expect run_command("tune in --check x") == refused(2, "\"x\": no such file or folder")
+    expect run_command("tune - --check -", input: pause)
+      == refused(2, "only one of the two traces can be standard input")
+  })
+}

@@ -13,6 +13,14 @@ pub fn render(trace: Trace, rounds: [Round]) -> Text {
   "{summary(trace)}\n\n{body}{ending}"
 }
 
+pub fn render_check(trace: Trace, rounds: [Round]) -> Text {
+  body = format_rounds(trace, rounds, round => {
+    round.scores.map(score => Text(remark(score, round.allowance) else "held"))
+  })
+
+  "Checked on {summary(trace)}\n\n{body}"
+}
+
 fn verdicts(round: Round, has_crash: Bool) -> List<Text> {
   best = if has_crash { ranking.best(round.scores, round.allowance) } else { none }
   List.filled_by(round.scores.size, at => {

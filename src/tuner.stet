@@ -1,4 +1,4 @@
-// Finds each model's quickest setting for each allowance.
+// Finds each model's quickest setting for each allowance, and tries those on a second trace.
 import ./detector { Detector }
 import ./forecast { Model, Tuning, Window }
 import ./judge { Score }
@@ -28,5 +28,13 @@ pub fn tune(trace: Trace, tuning: Tuning, models: [Model], allowances: [Allowanc
   List.filled_by(allowances.size, at => Round {
     allowance: allowances[at],
     scores: by_model.map(scores => scores[at]),
+  })
+}
+
+// Returns the same rounds, with each setting scored afresh on this trace.
+pub fn check(trace: Trace, tuning: Tuning, rounds: [Round]) -> List<Round> {
+  rounds.map(round => Round {
+    allowance: round.allowance,
+    scores: round.scores.map(score => judge.score(Detector.new(score.setting, tuning), trace)),
   })
 }

@@ -29,6 +29,10 @@ expect_text err 'no such file or folder'
 # A report that's cut off must not look finished.
 expect_exit 3 sh -c '"$PROGRAM" compare in > /dev/full'
 expect_text err 'the output is incomplete'
+expect_exit 3 sh -c '"$PROGRAM" tune in --check in > /dev/full'
+expect_text err 'the output is incomplete'
 
 expect_exit 0 "$PROGRAM" --help
 expect_text out usage
+expect_exit 0 "$PROGRAM" tune --help
+expect_text out '--check TRACE'
