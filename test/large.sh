@@ -15,6 +15,14 @@ test "$counted" -eq "$listed"
 "$PROGRAM" watch long m1 normal:8 --from 0 --to 100000000 --step 100000 > out
 test "$(grep -c -e healthy -e crashed out)" -eq 1001
 
+# Tuning a day of 100 machines takes about two seconds, and `compare` agrees with each row.
+"$PROGRAM" generate --machines 100 --duration 86400000 > day
+timeout 30 "$PROGRAM" tune day --allow 0,10,1000 > out
+awk '$2 ~ /:/ { print $2, $3, $4, $5, $6, $7 }' out > tuned
+test "$(wc -l < tuned)" -eq 9
+"$PROGRAM" compare day $(cut -d ' ' -f 1 tuned) > out
+awk '$1 ~ /:./ { print $1, $2, $3, $4, $5, $6 }' out | cmp - tuned
+
 # These delays add up to more than 64 bits.
 {
   echo "interval 1"
@@ -24,6 +32,8 @@ test "$(grep -c -e healthy -e crashed out)" -eq 1001
 "$PROGRAM" compare wide fixed:4e15 normal:1e30 > out
 grep -q '^fixed:4000000000000000 .* 4000000000000000\.0 ' out
 grep -q '^Best tested: normal:1e+30, ' out
+"$PROGRAM" tune wide > out
+grep -q '^ *0  fixed:1 .* 1\.0 ' out
 
 # Compares the trace whose heartbeats are on standard input. Whatever its shape, that takes about a
 # second, unless the work grows faster than the trace.

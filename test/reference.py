@@ -6,6 +6,7 @@ An alarm's tick comes from solving for the deadline, and not from a search over 
 """
 import collections
 import functools
+import itertools
 import math
 import os
 import random
@@ -233,6 +234,67 @@ def check_watch(trace, settings, name, first, last):
         assert row.split() == expected, (row, expected, trace.text)
 
 
+def contenders(kind, window, trace):
+    """Returns the lowest and highest candidates, and each that's the first to be rid of some false
+    alarm. Any other has as many false alarms as a lower one, and is no quicker."""
+    per_unit, highest = (1, math.inf) if kind == "fixed" else (1000, 10**9)
+    steps = {1} if kind == "fixed" else {1, highest}
+    for name, beats in trace.beats.items():
+        for i, following in enumerate(beats[1:] + [trace.end + 1]):
+            last_healthy = min(following, trace.crashes.get(name, math.inf)) - 1
+            if last_healthy >= beats[i]:
+                peak = suspicion(Setting("", kind, 0, window), trace, beats[:i + 1], last_healthy)
+                steps.add(min(math.floor(peak * per_unit) + 1, highest))
+    suffix = "" if window == 100 else f":{window}"
+    return [read_setting(f"{kind}:{Decimal(step) / per_unit}{suffix}") for step in sorted(steps)]
+
+
+def tuned(scored, trace, allowance):
+    """Chooses among pairs of a setting and its score, which are in order of threshold."""
+    within = [pair for pair in scored if pair[1].false_alarms <= allowance]
+    acceptable = [pair for pair in within if trace.crashes and not pair[1].missed]
+    if not acceptable:
+        reached.add("tuned to the lowest" if within else "tuned to the highest")
+        return within[0] if within else scored[-1]
+
+    chosen = min(acceptable, key=lambda pair: (pair[1].mean_delay, pair[1].false_alarms))
+    reached.add("tuned to the quickest" if chosen is within[0] else "tuned past a tie")
+    return chosen
+
+
+def check_tuned_row(row, allowance, setting, expected, otherwise):
+    words = row.split()
+    assert words[:2] == [str(allowance), setting.text], (row, setting.text)
+    check_score(" ".join(words[1:]), expected)
+    remark = ("over allowance" if expected.false_alarms > allowance
+              else "missed a crash" if expected.missed else otherwise)
+    assert " ".join(words[7:]) == remark, row
+
+
+def check_tune(trace, second):
+    with open("second.trace", "w") as file:
+        file.write(second.text)
+    report = run("tune", "-", "--allow", "0,1,3,20", "--window", "100,3", "--check", "second.trace",
+                 trace=trace.text)
+    sections = report.split("\n\n")
+    assert len(sections) == (4 if trace.crashes else 5), report
+    rows, checked_rows = (iter(sections[at].splitlines()[2:]) for at in (1, -1))
+
+    models = [("fixed", 100), *itertools.product(["exponential", "normal"], [3, 100])]
+    scored = [[(each, score(each, trace)) for each in contenders(*model, trace)]
+              for model in models]
+    for allowance in [0, 1, 3, 20]:
+        found = [tuned(pairs, trace, allowance) for pairs in scored]
+        ranked = sorted((each.mean_delay, each.false_alarms, at)
+                        for at, (_, each) in enumerate(found)
+                        if trace.crashes and each.false_alarms <= allowance and not each.missed)
+        for at, (setting, expected) in enumerate(found):
+            mark = "<- best" if ranked and ranked[0][2] == at else ""
+            check_tuned_row(next(rows), allowance, setting, expected, mark)
+            check_tuned_row(next(checked_rows), allowance, setting, score(setting, second), "held")
+    assert not [*rows, *checked_rows], report
+
+
 def check_tiny_threshold(threshold):
     """If the program accepts this threshold, it has to date its alarm exactly."""
     gap, deviation = 10**9, 10**7
@@ -286,6 +348,8 @@ EXTREME = [f"normal:{threshold}:4" for threshold in
 SETTINGS = ORDINARY + EXTREME + ["exponential:324:2", "normal:8", "fixed:3", "fixed:2500.5"]
 VERDICTS = ["false alarm", "made it true", "but cleared", "detected the crash", "missed the crash"]
 OUTCOMES = ["winner", "tie", "no machine crashed", "over the allowance", "missed a crash"]
+TUNINGS = [f"tuned {how}" for how in
+           ["to the quickest", "past a tie", "to the lowest", "to the highest"]]
 
 generated = [generated_trace(*pair) for pair in enumerate([7, 1000, 10**6, 10**9])]
 settings = [read_setting(text) for text in SETTINGS]
@@ -306,8 +370,11 @@ for trace in generated + [awkward_trace(seed) for seed in range(40)]:
     check_watch(trace, settings, name, beats[0], trace.end)
     check_watch(trace, settings, name, max(beats[-1] - 2, beats[0]), min(beats[-1] + 4, trace.end))
 
+for seed in range(40):
+    check_tune(awkward_trace(seed), awkward_trace(seed + 1))
+
 for exponent in [*range(20, 300, 20), *range(300, 326)]:
     check_tiny_threshold(f"1e-{exponent}")
 
-missing = set(SETTINGS + VERDICTS + OUTCOMES) - reached
+missing = set(SETTINGS + VERDICTS + OUTCOMES + TUNINGS) - reached
 assert not missing, missing
