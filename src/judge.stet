@@ -64,12 +64,12 @@ pub fn judge(machine: Machine, alarms: [Alarm], end: Tick) -> Judgment {
   }
 }
 
-spec fn is_healthy(machine: Machine, tick: Tick) -> Bool {
+pub spec fn is_healthy(machine: Machine, tick: Tick) -> Bool {
   not (machine.crash is some(crash) and crash <= tick)
 }
 
 // The time from a crash to the alarm that's never cleared, or 0 if either is lacking.
-spec fn delay_of(machine: Machine, alarms: [Alarm]) -> Int {
+pub spec fn delay_of(machine: Machine, alarms: [Alarm]) -> Int {
   crash = machine.crash else return 0
   at = alarms.find_where(alarm => alarm.cleared is none) else return 0
   max(alarms[at].raised, crash) - crash

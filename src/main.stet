@@ -134,6 +134,34 @@ fn compare(trace: Trace, chosen: List<Setting>, options: Compare) {
 }
 
 fn tune(file: cli.FileOrDash, options: Tune) {
+  // The settings are found, and the best is marked, from the first trace and the options alone.
+  claim before tuner.tune(tuned, told, models, allowances) {
+    came_from(tuned, file)
+      and is_tuning_for(told, tuned, options.min_deviation)
+      and models == tuner.models(options.window.items)
+      and allowances == options.allow.items
+  }
+
+  claim before tune_report.render(shown, rounds) {
+    any tuner.tune(tuned, _, _, _) returned found {
+      identical(shown, tuned) and identical(rounds, found)
+    }
+  }
+
+  // Those settings are then scored on the second trace, with its own interval.
+  claim before tuner.check(second, told, rounds) {
+    options.check is some(other)
+      and came_from(second, other)
+      and is_tuning_for(told, second, options.min_deviation)
+      and any tuner.tune(_, _, _, _) returned found { identical(rounds, found) }
+  }
+
+  claim before tune_report.render_check(shown, rounds) {
+    any tuner.check(second, _, _) returned checked {
+      identical(shown, second) and identical(rounds, checked)
+    }
+  }
+
   if file.file() is none and options.check is some(other) and other.file() is none {
     fail Failure.bad_argument("only one of the two traces can be standard input")
   }
@@ -151,6 +179,15 @@ fn tune(file: cli.FileOrDash, options: Tune) {
   }
 
   print(report)
+}
+
+spec fn came_from(trace: Trace, file: cli.FileOrDash) -> Bool {
+  any read_trace(source) returned input { identical(source, file) and identical(input, trace) }
+}
+
+spec fn is_tuning_for(told: Tuning, trace: Trace, min_deviation: Period?) -> Bool {
+  told.interval == trace.interval
+    and told.min_deviation == (min_deviation else max(trace.interval / 20, 1))
 }
 
 fn list_alarms(trace: Trace, setting: Setting, options: Alarms) {

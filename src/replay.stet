@@ -60,6 +60,10 @@ pub fn alarms(detector: Detector, beats: Beats, end: Tick) -> List<Alarm> {
     }
   }
 
+  // The threshold plays no part in the silences, but only in which of them raise an alarm.
+  claim result == silences(detector.untrained, beats, end)
+    .filter_map(silence => silence.alarm(detector.cutoff))
+
   all = silences(detector.untrained, beats, end)
   found = all.filter_map(silence => silence.alarm(detector.cutoff))
   proof beats_rise(beats)
@@ -172,6 +176,8 @@ pub fn silences(untrained: Forecaster, beats: Beats, end: Tick) -> List<Silence>
 
 // Returns the alarm that's raised in this silence, if its lateness ever reaches the cutoff.
 pub fn Silence.alarm(self, cutoff: F64) -> Alarm? {
+  claim never panics
+  claim terminates
   claim (result is none) == every tick in @since..=@last_tick { not is_overdue(self, cutoff, tick) }
   claim if result is some(alarm) {
     @since <= alarm.raised <= @last_tick and every tick in @since..=@last_tick {
@@ -200,6 +206,7 @@ pub fn Silence.alarm(self, cutoff: F64) -> Alarm? {
     // The first tick that reaches the cutoff is always from low to high.
     invariant @since <= low <= high <= @last_tick and @reaches(cutoff, high)
     invariant low == @since or not @reaches(cutoff, low - 1)
+    decreases high - low
 
     middle = low + (high - low) / 2
     if @reaches(cutoff, middle) { high = middle } else { low = middle + 1 }

@@ -3,14 +3,19 @@
 // A higher threshold raises each alarm no sooner, if at all. So as it rises, false alarms only
 // fall, and delays and misses only grow, which lets a binary search stand in for trying every
 // candidate.
+part proofs/search
+
+import ./curve { Answers, library_gave }
 import ./detector { Detector, Setting }
 import ./forecast { Forecaster, Model, Tuning }
-import ./outline { Outline }
+import ./judge { Score }
+import ./outline { Outline, is_no_higher }
 import ./ranking { Allowance }
+import ./replay
 import ./trace { Trace, max_tick }
 
 // A candidate's place among its model's thresholds, from the lowest.
-type Step = Int where 1 <= it <= max_tick + 1
+pub type Step = Int where 1 <= it <= max_tick + 1
 
 const steps_per_phi = 1000
 const max_phi = 1_000_000
@@ -27,29 +32,119 @@ fn candidate(model: Model, step: Step) -> Setting {
 }
 
 // One model's replay of a whole trace.
-pub type Search { model: Model, tuning: Tuning, outlines: List<Outline> }
+pub type Search { pub readonly model: Model, pub readonly tuning: Tuning, outlines: List<Outline> }
 
 pub fn Search.new(model: Model, tuning: Tuning, trace: Trace) -> Search {
+  claim result.model == model and result.tuning == tuning
+
+  // What the search expects of a threshold is what a whole replay with it scores.
+  claim every detector: Detector {
+    if identical(detector.untrained, Forecaster.new(model, tuning))
+        and judge.score(detector, trace) returns score {
+      identical(result.outcome(detector), outcome_of(score))
+    }
+  }
+
   untrained = Forecaster.new(model, tuning)
   outlines = trace.machines.map(machine => Outline.new(untrained, machine, trace.end))
-  Search { model, tuning, outlines }
+  search = Search { model, tuning, outlines }
+  prove every detector: Detector {
+    if identical(detector.untrained, untrained) and judge.score(detector, trace) returns score {
+      identical(search.outcome(detector), outcome_of(score))
+    }
+  } by {
+    if identical(detector.untrained, untrained) and judge.score(detector, trace) returns score {
+      prove every machine in trace.machines {
+        replay.alarms(detector, machine.beats, trace.end) returns _
+      }
+
+      prove every i, machine in trace.machines {
+        search.outlines[i].peaks_reaching(detector.cutoff)
+          == replay.alarms(detector, machine.beats, trace.end)
+            .count(alarm => judge.is_healthy(machine, alarm.raised))
+      }
+
+      prove every i, machine in trace.machines {
+        search.outlines[i].fate(detector.cutoff)
+          == judge.fate(replay.alarms(detector, machine.beats, trace.end), machine.crash)
+      }
+
+      prove every i, machine in trace.machines {
+        search.outlines[i].delay(detector.cutoff)
+          == judge.delay_of(machine, replay.alarms(detector, machine.beats, trace.end))
+      }
+
+      prove search.outcome(detector).crashes == score.missed + score.detected
+      prove search.outcome(detector).false_alarms == score.false_alarms
+      prove search.outcome(detector).missed == score.missed
+      prove search.outcome(detector).total_delay == score.total_delay
+    }
+  }
+
+  search
 }
 
 // A tie goes to fewer false alarms, and then to the lower threshold. If no candidate is acceptable,
 // it returns the lowest within the allowance, or else the highest.
-pub fn Search.quickest(self, allowance: Allowance) -> Setting {
+pub fn Search.quickest(self, allowance: Allowance) -> Detector {
+  claim any step: Step { is_candidate(result.setting, @model, step) }
+  claim identical(result.untrained, Forecaster.new(@model, @tuning))
+  claim every answers: Answers {
+    if library_gave(answers) { result.is_calibrated(answers) }
+  }
+
+  claim every answers: Answers {
+    every other: Detector {
+      every step: Step {
+        if library_gave(answers) and @is_at(other, step, answers) {
+          is_no_worse(@outcome(result), @outcome(other), allowance)
+        }
+      }
+    }
+  }
+
+  proof steps_are_in_order(self)
   highest = last_step(@model)
-  lowest = @first_step(:within(allowance)) else return candidate(@model, highest)
+  lowest = @first_step(:within(allowance)) else return @detector(highest)
+  keenest = @detector(lowest)
   has_crash = @outlines.any(outline => outline.crash is not none)
-  if not has_crash { return candidate(@model, lowest) }
-  delay = @total_delay(@detector(lowest).cutoff) else return candidate(@model, lowest)
+  if not has_crash { return keenest }
+  delay = @total_delay(keenest) else return keenest
 
   // The steps from `lowest` to this one tie for the least delay, and it has the fewest false
   // alarms.
   last_tied = if @first_step(:slower_than(delay)) is some(slower) { slower - 1 } else { highest }
-  fewest = @false_alarms(@detector(last_tied).cutoff)
-  chosen = @first_step(:within(fewest)) else panic("a step has that many false alarms")
-  candidate(@model, chosen)
+  fewest = @false_alarms(@detector(last_tied))
+  step = @first_step(:within(fewest)) else panic("a step has that many false alarms")
+  chosen = @detector(step)
+  prove every answers: Answers {
+    if library_gave(answers) { lowest <= step <= last_tied }
+  }
+
+  prove every answers: Answers {
+    if library_gave(answers) {
+      @outcome(chosen).missed == 0
+        and @outcome(chosen).total_delay == delay
+        and @outcome(chosen).false_alarms <= fewest <= allowance
+    }
+  }
+
+  prove @outcome(chosen).crashes > 0
+  prove every answers: Answers {
+    every other: Detector {
+      every at: Step {
+        if library_gave(answers)
+            and @is_at(other, at, answers)
+            and @outcome(other).false_alarms <= allowance
+            and @outcome(other).missed == 0 {
+          @outcome(other).total_delay >= delay
+            and if @outcome(other).total_delay == delay { @outcome(other).false_alarms >= fewest }
+        }
+      }
+    }
+  }
+
+  chosen
 }
 
 // Once a step meets one of these, so does each higher step. Missing a crash counts as slower.
@@ -57,35 +152,90 @@ type Goal = within(false_alarms: Int) | slower_than(total_delay: i128)
 
 // Returns the lowest step that meets the goal, if any does.
 fn Search.first_step(self, goal: Goal) -> Step? {
+  claim if result is some(first) { first <= last_step(@model) }
+  claim every answers: Answers {
+    every other: Detector {
+      every step: Step {
+        if library_gave(answers) and @is_at(other, step, answers) {
+          goal.is_met(@outcome(other)) == (result is some(first) and first <= step)
+        }
+      }
+    }
+  }
+
   var low: Step = 1, high = last_step(@model)
-  if not @meets(goal, @detector(high).cutoff) { return none }
+  if not @meets(goal, high) { return none }
 
   while low < high {
+    invariant low <= high <= last_step(@model)
+    invariant every answers: Answers {
+      every other: Detector {
+        every step: Step {
+          if library_gave(answers)
+              and @is_at(other, step, answers)
+              and (step < low or step >= high) {
+            goal.is_met(@outcome(other)) == (step >= high)
+          }
+        }
+      }
+    }
+
     middle = low + (high - low) / 2
-    if @meets(goal, @detector(middle).cutoff) { high = middle } else { low = middle + 1 }
+    if @meets(goal, middle) { high = middle } else { low = middle + 1 }
   }
 
   low
 }
 
-fn Search.detector(self, step: Step) -> Detector { Detector.new(candidate(@model, step), @tuning) }
+fn Search.detector(self, step: Step) -> Detector {
+  require step <= last_step(@model)
 
-fn Search.meets(self, goal: Goal, cutoff: F64) -> Bool {
+  claim is_candidate(result.setting, @model, step)
+  claim identical(result.untrained, Forecaster.new(@model, @tuning))
+  claim every answers: Answers {
+    if library_gave(answers) { result.is_calibrated(answers) }
+  }
+
+  Detector.new(candidate(@model, step), @tuning)
+}
+
+fn Search.meets(self, goal: Goal, step: Step) -> Bool {
+  require step <= last_step(@model)
+
+  claim every answers: Answers {
+    every other: Detector {
+      every at: Step {
+        if library_gave(answers)
+            and @is_at(other, at, answers)
+            and (if result { at >= step } else { at <= step }) {
+          goal.is_met(@outcome(other)) == result
+        }
+      }
+    }
+  }
+
+  detector = @detector(step)
+  proof steps_are_in_order(self)
   match goal {
-    :within(allowance) => @false_alarms(cutoff) <= allowance
-    :slower_than(limit) => if @total_delay(cutoff) is some(delay) { delay > limit } else { true }
+    :within(allowance) => @false_alarms(detector) <= allowance
+    :slower_than(limit) => if @total_delay(detector) is some(delay) { delay > limit } else { true }
   }
 }
 
-fn Search.false_alarms(self, cutoff: F64) -> Int {
-  @outlines.sum(outline => outline.false_alarms(cutoff))
+fn Search.false_alarms(self, detector: Detector) -> Int {
+  claim result == @outcome(detector).false_alarms
+
+  @outlines.sum(outline => outline.false_alarms(detector.cutoff))
 }
 
 // Returns none if a crash is missed.
-fn Search.total_delay(self, cutoff: F64) -> i128? {
+fn Search.total_delay(self, detector: Detector) -> i128? {
+  claim (result is none) == (@outcome(detector).missed > 0)
+  claim if result is some(delay) { delay == @outcome(detector).total_delay }
+
   var total: i128 = 0
   for outline in @outlines {
-    match outline.fate(cutoff) {
+    match outline.fate(detector.cutoff) {
       :survived => {}
       :missed => return none
       :detected(delay) => total += delay
@@ -93,4 +243,71 @@ fn Search.total_delay(self, cutoff: F64) -> i128? {
   }
 
   total
+}
+
+// The claims don't use `candidate` or `last_step`, so that a slip there can't change them too.
+pub spec fn is_candidate(setting: Setting, model: Model, step: Step) -> Bool {
+  setting.model == model
+    and if model is :fixed {
+      setting.threshold == F64(step)
+    } else {
+      step <= 1_000_000_000 and setting.threshold == F64(step) / 1000.0
+    }
+}
+
+spec fn Search.is_at(self, detector: Detector, step: Step, answers: Answers) -> Bool {
+  is_candidate(detector.setting, @model, step) and detector.is_calibrated(answers)
+}
+
+// All that the choice of a threshold goes by.
+pub spec data Outcome {
+  threshold: F64,
+  false_alarms: Int,
+  crashes: Int,
+  missed: Int,
+  total_delay: Int,
+}
+
+pub spec fn outcome_of(score: Score) -> Outcome {
+  Outcome {
+    threshold: score.setting.threshold,
+    false_alarms: score.false_alarms,
+    crashes: score.missed + score.detected,
+    missed: score.missed,
+    total_delay: score.total_delay,
+  }
+}
+
+pub spec fn Search.outcome(self, detector: Detector) -> Outcome {
+  Outcome {
+    threshold: detector.setting.threshold,
+    false_alarms: @outlines.sum(outline => outline.peaks_reaching(detector.cutoff)),
+    crashes: @outlines.count(outline => outline.crash is not none),
+    missed: @outlines.count(outline => outline.fate(detector.cutoff) is :missed),
+    total_delay: @outlines.sum(outline => outline.delay(detector.cutoff)),
+  }
+}
+
+spec fn Goal.is_met(self, outcome: Outcome) -> Bool {
+  match self {
+    :within(allowance) => outcome.false_alarms <= allowance
+    :slower_than(limit) => outcome.missed > 0 or outcome.total_delay > limit
+  }
+}
+
+// The candidate that's chosen has to stand in this way to every other.
+pub spec fn is_no_worse(ours: Outcome, theirs: Outcome, allowance: Int) -> Bool {
+  if theirs.false_alarms > allowance {
+    ours.false_alarms <= allowance or ours.threshold >= theirs.threshold
+  } else if theirs.crashes > 0 and theirs.missed == 0 {
+    ours.false_alarms <= allowance
+      and ours.missed == 0
+      and (ours.total_delay, ours.false_alarms) <= (theirs.total_delay, theirs.false_alarms)
+      and if (ours.total_delay, ours.false_alarms) == (theirs.total_delay, theirs.false_alarms) {
+        ours.threshold <= theirs.threshold
+      }
+  } else {
+    ours.false_alarms <= allowance
+      and ((ours.crashes > 0 and ours.missed == 0) or ours.threshold <= theirs.threshold)
+  }
 }

@@ -4,7 +4,7 @@ import ./trace { Machine, Tick }
 fn found(model: Model, text: Str, allowance: Allowance) -> Text {
   sample = trace.parse(text) catch _ { panic("not a trace") }
   tuning = Tuning { interval: sample.interval, min_deviation: 1 }
-  "{Search.new(model, tuning, sample).quickest(allowance)}"
+  "{Search.new(model, tuning, sample).quickest(allowance).setting}"
 }
 
 test "a larger allowance buys a quicker threshold" {
@@ -81,7 +81,7 @@ test "the search agrees with trying every candidate" (sketches: [Sketch; 2], all
   sample = sketched(sketches)
   tuning = Tuning { interval: 8, min_deviation: 20 }
   for model in [Model.fixed, Model.exponential(3), Model.normal(2)] {
-    expect Search.new(model, tuning, sample).quickest(allowance)
+    expect Search.new(model, tuning, sample).quickest(allowance).setting
       == plain_quickest(model, tuning, sample, allowance)
   }
 }

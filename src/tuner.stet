@@ -1,9 +1,10 @@
 // Finds each model's quickest setting for each allowance, and tries those on a second trace.
+import ./curve { Answers, library_gave }
 import ./detector { Detector }
-import ./forecast { Model, Tuning, Window }
+import ./forecast { Forecaster, Model, Tuning, Window }
 import ./judge { Score }
-import ./ranking { Allowance }
-import ./search { Search }
+import ./ranking { Allowance, is_acceptable }
+import ./search { Search, Step, is_candidate, is_no_worse, outcome_of }
 import ./trace { Trace }
 
 // The settings that were found for one allowance, with their scores.
@@ -17,13 +18,49 @@ pub fn models(windows: [Window]) -> List<Model> {
 
 // Returns a round for each allowance, with a score for each model.
 pub fn tune(trace: Trace, tuning: Tuning, models: [Model], allowances: [Allowance]) -> List<Round> {
-  // A search is as large as the trace, so each one serves every allowance before the next is made.
-  by_model = models.map(model => {
-    search = Search.new(model, tuning, trace)
-    allowances.map(
-      allowance => judge.score(Detector.new(search.quickest(allowance), tuning), trace)
-    )
-  })
+  claim result.size == allowances.size
+  claim every at, round in result {
+    round.allowance == allowances[at] and round.scores.size == models.size
+  }
+
+  claim every round in result {
+    every i, score in round.scores { is_tuned(score, trace, tuning, models[i], round.allowance) }
+  }
+
+  claim every round in result {
+    every score in round.scores { was_replayed(score, trace, tuning) }
+  }
+
+  // Nobody could do better by hand. Whenever a candidate is acceptable, so is the one that's found,
+  // and it's at least as quick.
+  claim every answers: Answers {
+    every round in result {
+      every i, score in round.scores {
+        every other: Detector {
+          if library_gave(answers)
+              and is_rival(other, models[i], tuning, answers)
+              and judge.score(other, trace) returns theirs
+              and is_acceptable(theirs, round.allowance)
+              and trace.crashes() > 0 {
+            is_acceptable(score, round.allowance) and score.total_delay <= theirs.total_delay
+          }
+        }
+      }
+    }
+  }
+
+  var by_model = List<List<Score>>()
+  for done, model in models {
+    invariant by_model.size == done
+    invariant every i, scores in by_model {
+      scores.size == allowances.size and every at, score in scores {
+        is_tuned(score, trace, tuning, models[i], allowances[at])
+          and was_replayed(score, trace, tuning)
+      }
+    }
+
+    by_model.push(tune_model(trace, tuning, model, allowances))
+  }
 
   List.filled_by(allowances.size, at => Round {
     allowance: allowances[at],
@@ -31,10 +68,72 @@ pub fn tune(trace: Trace, tuning: Tuning, models: [Model], allowances: [Allowanc
   })
 }
 
+// A search is as large as the trace, so each one serves every allowance before the next is made.
+fn tune_model(trace: Trace, tuning: Tuning, model: Model, allowances: [Allowance]) -> List<Score> {
+  claim result.size == allowances.size
+  claim every at, score in result { is_tuned(score, trace, tuning, model, allowances[at]) }
+  claim every score in result { was_replayed(score, trace, tuning) }
+
+  search = Search.new(model, tuning, trace)
+  var scores = List<Score>()
+  for done, allowance in allowances {
+    invariant scores.size == done
+    invariant every at, found in scores {
+      is_tuned(found, trace, tuning, model, allowances[at]) and was_replayed(found, trace, tuning)
+    }
+
+    score = judge.score(search.quickest(allowance), trace)
+    prove is_tuned(score, trace, tuning, model, allowance)
+    prove was_replayed(score, trace, tuning)
+    scores.push(score)
+  }
+
+  scores
+}
+
 // Returns the same rounds, with each setting scored afresh on this trace.
 pub fn check(trace: Trace, tuning: Tuning, rounds: [Round]) -> List<Round> {
+  claim result.size == rounds.size
+  claim every at, round in result {
+    round.allowance == rounds[at].allowance
+      and round.scores.size == rounds[at].scores.size
+      and every i, score in round.scores {
+        identical(score.setting, rounds[at].scores[i].setting)
+          and was_replayed(score, trace, tuning)
+      }
+  }
+
   rounds.map(round => Round {
     allowance: round.allowance,
     scores: round.scores.map(score => judge.score(Detector.new(score.setting, tuning), trace)),
   })
+}
+
+// The score comes from a whole replay of its own setting, as those of `compare` do.
+spec fn was_replayed(score: Score, trace: Trace, tuning: Tuning) -> Bool {
+  any judge.score(detector, scored) returned made {
+    identical(made, score)
+      and identical(scored, trace)
+      and identical(detector.untrained, Forecaster.new(score.setting.model, tuning))
+  }
+}
+
+// The score is a candidate's, and the rules prefer no other candidate to it.
+spec fn is_tuned(score: Score, trace: Trace, tuning: Tuning, model: Model, allowance: Int) -> Bool {
+  any step: Step { is_candidate(score.setting, model, step) } and every answers: Answers {
+    every other: Detector {
+      if library_gave(answers)
+          and is_rival(other, model, tuning, answers)
+          and judge.score(other, trace) returns theirs {
+        is_no_worse(outcome_of(score), outcome_of(theirs), allowance)
+      }
+    }
+  }
+}
+
+// It's a detector that `compare` could make for one of the model's candidates.
+spec fn is_rival(detector: Detector, model: Model, tuning: Tuning, answers: Answers) -> Bool {
+  any step: Step { is_candidate(detector.setting, model, step) }
+    and detector.is_calibrated(answers)
+    and identical(detector.untrained, Forecaster.new(model, tuning))
 }
