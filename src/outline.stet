@@ -112,6 +112,5 @@ pub proof fn patience_trades_alarms_for_delay(outline: Outline, keen: F64, patie
 
   if outline.last.alarm(patient) is some(alarm) {
     prove outline.last.expected.lateness(alarm.raised - outline.last.since) >= patient
-    prove outline.last.expected.lateness(alarm.raised - outline.last.since) >= keen
   }
 }

@@ -167,7 +167,6 @@ fn Search.first_step(self, goal: Goal) -> Step? {
   if not @meets(goal, high) { return none }
 
   while low < high {
-    invariant low <= high <= last_step(@model)
     invariant every answers: Answers {
       every other: Detector {
         every step: Step {

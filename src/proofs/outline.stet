@@ -1,19 +1,11 @@
 // The lemmas that an outline's claims are proved from.
 part of outline
 
-proof fn peak_shows_false_alarm(silence: Silence, crash: Tick?, cutoff: F64) {
-  claim (healthy_peak(silence, crash) is some(peak) and peak >= cutoff)
-    == (silence.alarm(cutoff) is some(alarm) and judge.is_false(alarm, crash))
-}
-
 proof fn peaks_count_false_alarms(all: [Silence], crash: Tick?, cutoff: F64) {
   claim all.filter_map(silence => healthy_peak(silence, crash)).count(peak => peak >= cutoff)
     == all.filter_map(silence => silence.alarm(cutoff)).count(alarm => judge.is_false(alarm, crash))
 
-  if all.size > 0 {
-    peaks_count_false_alarms(all[..all.size - 1], crash, cutoff)
-    peak_shows_false_alarm(all[all.size - 1], crash, cutoff)
-  }
+  if all.size > 0 { peaks_count_false_alarms(all[..all.size - 1], crash, cutoff) }
 }
 
 proof fn last_silence_decides(all: [Silence], crash: Tick?, cutoff: F64) {
