@@ -19,22 +19,9 @@ pub type Outline {
   }
 
 pub fn Outline.new(untrained: Forecaster, machine: Machine, end: Tick) -> Outline {
-  claim result.crash == machine.crash
-
   // It judges each threshold just as a replay with that threshold would be judged.
   claim every detector: Detector {
-    if identical(detector.untrained, untrained)
-        and replay.alarms(detector, machine.beats, end) returns alarms {
-      result.peaks_reaching(detector.cutoff)
-        == alarms.count(alarm => judge.is_false(alarm, machine.crash))
-    }
-  }
-
-  claim every detector: Detector {
-    if identical(detector.untrained, untrained)
-        and replay.alarms(detector, machine.beats, end) returns alarms {
-      result.fate(detector.cutoff) == judge.fate(alarms, machine.crash)
-    }
+    if identical(detector.untrained, untrained) { result.agrees_with(detector, machine, end) }
   }
 
   all = replay.silences(untrained, machine.beats, end)
@@ -85,6 +72,15 @@ fn last_fate(last: Silence, crash: Tick?, cutoff: F64) -> Fate {
   crashed = crash else return :survived
   alarm = last.alarm(cutoff) else return :missed
   :detected(max(alarm.raised - crashed, 0))
+}
+
+pub spec fn Outline.agrees_with(self, detector: Detector, machine: Machine, end: Tick) -> Bool {
+  @crash == machine.crash
+    and if replay.alarms(detector, machine.beats, end) returns alarms {
+      @peaks_reaching(detector.cutoff)
+          == alarms.count(alarm => judge.is_false(alarm, machine.crash))
+        and @fate(detector.cutoff) == judge.fate(alarms, machine.crash)
+    }
 }
 
 pub spec fn Outline.peaks_reaching(self, cutoff: F64) -> Int {

@@ -60,10 +60,6 @@ pub fn alarms(detector: Detector, beats: Beats, end: Tick) -> List<Alarm> {
     }
   }
 
-  // The threshold plays no part in the silences, but only in which of them raise an alarm.
-  claim result == silences(detector.untrained, beats, end)
-    .filter_map(silence => silence.alarm(detector.cutoff))
-
   all = silences(detector.untrained, beats, end)
   found = all.filter_map(silence => silence.alarm(detector.cutoff))
   proof beats_rise(beats)

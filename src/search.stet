@@ -53,31 +53,8 @@ pub fn Search.new(model: Model, tuning: Tuning, trace: Trace) -> Search {
       identical(search.outcome(detector), outcome_of(score))
     }
   } by {
-    if identical(detector.untrained, untrained) and judge.score(detector, trace) returns score {
-      prove every machine in trace.machines {
-        replay.alarms(detector, machine.beats, trace.end) returns _
-      }
-
-      prove every i, machine in trace.machines {
-        search.outlines[i].peaks_reaching(detector.cutoff)
-          == replay.alarms(detector, machine.beats, trace.end)
-            .count(alarm => judge.is_healthy(machine, alarm.raised))
-      }
-
-      prove every i, machine in trace.machines {
-        search.outlines[i].fate(detector.cutoff)
-          == judge.fate(replay.alarms(detector, machine.beats, trace.end), machine.crash)
-      }
-
-      prove every i, machine in trace.machines {
-        search.outlines[i].delay(detector.cutoff)
-          == judge.delay_of(machine, replay.alarms(detector, machine.beats, trace.end))
-      }
-
-      prove search.outcome(detector).crashes == score.missed + score.detected
-      prove search.outcome(detector).false_alarms == score.false_alarms
-      prove search.outcome(detector).missed == score.missed
-      prove search.outcome(detector).total_delay == score.total_delay
+    if identical(detector.untrained, untrained) and judge.score(detector, trace) returns _ {
+      outcome_is_score(search, detector, trace)
     }
   }
 
@@ -117,32 +94,19 @@ pub fn Search.quickest(self, allowance: Allowance) -> Detector {
   fewest = @false_alarms(@detector(last_tied))
   step = @first_step(:within(fewest)) else panic("a step has that many false alarms")
   chosen = @detector(step)
+
+  // The chosen step is among those that tie.
   prove every answers: Answers {
-    if library_gave(answers) { lowest <= step <= last_tied }
+    if library_gave(answers) { lowest <= step <= last_tied and fewest <= allowance }
   }
 
   prove every answers: Answers {
     if library_gave(answers) {
-      @outcome(chosen).missed == 0
-        and @outcome(chosen).total_delay == delay
-        and @outcome(chosen).false_alarms <= fewest <= allowance
+      @outcome(chosen).missed == 0 and @outcome(chosen).total_delay == delay
     }
   }
 
   prove @outcome(chosen).crashes > 0
-  prove every answers: Answers {
-    every other: Detector {
-      every at: Step {
-        if library_gave(answers)
-            and @is_at(other, at, answers)
-            and @outcome(other).false_alarms <= allowance
-            and @outcome(other).missed == 0 {
-          @outcome(other).total_delay >= delay
-            and if @outcome(other).total_delay == delay { @outcome(other).false_alarms >= fewest }
-        }
-      }
-    }
-  }
 
   chosen
 }

@@ -1,6 +1,44 @@
 // The lemmas that the search's claims are proved from.
 part of search
 
+proof fn outcome_is_score(search: Search, detector: Detector, trace: Trace) {
+  require search.outlines.size == trace.machines.size
+  require every machine in trace.machines {
+    replay.alarms(detector, machine.beats, trace.end) returns _
+  }
+
+  require every i, machine in trace.machines {
+    search.outlines[i].agrees_with(detector, machine, trace.end)
+  }
+
+  claim if judge.score(detector, trace) returns score {
+    identical(search.outcome(detector), outcome_of(score))
+  }
+
+  if judge.score(detector, trace) returns score {
+    prove every i, machine in trace.machines {
+      search.outlines[i].peaks_reaching(detector.cutoff)
+        == replay.alarms(detector, machine.beats, trace.end)
+          .count(alarm => judge.is_healthy(machine, alarm.raised))
+    }
+
+    prove every i, machine in trace.machines {
+      search.outlines[i].fate(detector.cutoff)
+        == judge.fate(replay.alarms(detector, machine.beats, trace.end), machine.crash)
+    }
+
+    prove every i, machine in trace.machines {
+      search.outlines[i].delay(detector.cutoff)
+        == judge.delay_of(machine, replay.alarms(detector, machine.beats, trace.end))
+    }
+
+    prove search.outcome(detector).crashes == score.missed + score.detected
+    prove search.outcome(detector).false_alarms == score.false_alarms
+    prove search.outcome(detector).missed == score.missed
+    prove search.outcome(detector).total_delay == score.total_delay
+  }
+}
+
 // The second has no more false alarms, and is no quicker.
 spec fn is_as_patient(first: Outcome, second: Outcome) -> Bool {
   first.threshold <= second.threshold
