@@ -1,8 +1,8 @@
 # Notes
 ## Open questions about the spec
-- **Where does `tune --check` say that nothing crashed?** The ticket has no case of it. For the first
-  trace, the sentence ends that trace's report, and the check follows it. It's never said of the
-  check trace, where nothing is marked best anyway, so a row can hold there with no crash to detect.
+- **Where does `tune --check` say that nothing crashed?** The ticket has no case of it. For the
+  first trace, the sentence ends that trace's report, and the check follows it. It's never said of
+  the check trace, where nothing is marked best, so a row can hold there with no crash to detect.
 
 ## Rules that must always hold
 1. A detector never sees future heartbeats or the true crash times. Only the choice among settings,
@@ -46,7 +46,8 @@
 ### Scoring
 - The allowance is a count of false alarms over the whole trace, 0 unless given. It doesn't limit
   the time accused, and never excuses a missed crash.
-- An early accusation that stands through a crash is both a false alarm and a detection with no delay.
+- An early accusation that stands through a crash is both a false alarm and a detection with no
+  delay.
 - A machine is down from the tick of its crash, so an alarm on that tick is true.
 - An alarm that's raised after a crash, and then cleared by a delayed heartbeat, is neither a false
   alarm nor a detection.

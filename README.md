@@ -46,6 +46,8 @@ beat db 50 150 250 350 450
 crash db 480
 ```
 
+A machine crashes only once, so one that's restarted needs a new name.
+
 `alarms` lists one setting's alarms, and `watch` shows suspicion of one machine as it rises.
 
 ```
@@ -68,7 +70,44 @@ $ suspicion watch examples/pause.trace db fixed:250 exponential:1 normal:8 --ste
 A ! marks suspicion that has reached its threshold.
 ```
 
-Each command has `--help`. It exits with 1 for a mistake in the trace, 2 for a wrong argument or a
+`tune` finds each detector's quickest threshold for each allowance: a whole number of ticks for
+fixed, and a multiple of 0.001 up to 1,000,000 for the others. `--window 10,100` tries more windows,
+and `--check` scores the settings that were found on a second trace.
+
+```
+$ suspicion generate > monday.trace
+$ suspicion generate --seed 2 > tuesday.trace
+$ suspicion tune monday.trace --allow 0,10 --check tuesday.trace
+8 machines, 4,016 heartbeats and 4 crashes, up to tick 600000.
+
+                           false     time   missed    mean  worst
+allow  setting            alarms  accused  crashes   delay  delay
+    0  fixed:2460              0       0%        0  2156.0   2422  <- best
+    0  exponential:1.068       0       0%        0  2159.3   2424
+    0  normal:186.707          0       0%        0  3979.3   5247
+   10  fixed:1337             10    0.09%        0  1033.0   1299  <- best
+   10  exponential:0.581      10    0.08%        0  1036.5   1302
+   10  normal:3.229           10    0.09%        0  1062.8   1440
+
+Checked on 8 machines, 4,183 heartbeats and 4 crashes, up to tick 600000.
+
+                           false     time   missed    mean  worst
+allow  setting            alarms  accused  crashes   delay  delay
+    0  fixed:2460              6    0.05%        0  2020.8   2342  over allowance
+    0  exponential:1.068       6    0.05%        0  2020.3   2342  over allowance
+    0  normal:186.707          2    0.01%        0  2420.8   2939  over allowance
+   10  fixed:1337             16    0.30%        0   897.8   1219  over allowance
+   10  exponential:0.581      15    0.30%        0   898.8   1220  over allowance
+   10  normal:3.229           14    0.29%        0   768.0   1045  over allowance
+```
+
+A checked row says "held" if it's still within the allowance and misses no crash. None did here, and
+that's common. A tuned threshold is chosen with hindsight, and has no margin: fixed:2460 just clears
+Monday's longest healthy silence. That silence was a matter of luck, and a second trace of the same
+kind and length is about as likely as not to have a longer one. So a setting that you mean to keep
+needs a higher threshold than the tuned one, and pays for that in delay.
+
+Each command has `--help`. It exits with 1 for a mistake in a trace, 2 for a wrong argument or a
 file that can't be read, and 3 if its report or trace couldn't be written. A closed pipe ends it
 quietly with 141.
 
@@ -94,8 +133,9 @@ the C code gives an input the same answer each time, and not that its answers ar
 - **No future.** Suspicion at a tick comes from the heartbeats up to that tick alone, both for the
   alarms and for each reading that `watch` takes. If two machines' heartbeats have been the same so
   far, so have their alarms.
-- **No crash times.** Every command tunes its detectors by the interval and `--min-deviation` alone,
-  and replays a machine's heartbeats just as they were read, up to the trace's end.
+- **No crash times.** Besides its setting, a detector is told only the interval and
+  `--min-deviation`, and it hears a machine's heartbeats just as they were read, up to the trace's
+  end. `tune` does use the whole trace, crashes included, to choose the setting.
 - **Suspicion never falls** from one tick to a later one, unless a heartbeat arrives.
 - **Alarms.** One stands at just the ticks at which suspicion reaches the threshold. It's dated to
   the first such tick of its silence, and cleared by the next heartbeat. No silence has two.
@@ -107,6 +147,14 @@ the C code gives an input the same answer each time, and not that its answers ar
   is within the allowance and misses no crash. No other such setting has less delay, and a tie goes
   to fewer false alarms and then to the earlier one. It recommends one if a machine crashed and any
   setting qualifies.
+- **Tuned settings.** If any candidate of a row's kind and window is within the allowance and misses
+  no crash, `tune` finds such a one, and no other is quicker. A tie goes to fewer false alarms, and
+  then to the lower threshold. If nothing crashed or none qualifies, it finds the lowest within the
+  allowance, or else the highest. For fixed, that covers timeouts up to 4,000,000,000,000,001, which
+  is longer than any trace. A row that's marked best is so by `compare`'s rule.
+- **Tuned scores.** Each row's score, in either table, comes from the replay that `compare` uses,
+  with that trace's own interval. The settings are found, and the best is marked, from the first
+  trace and the options alone, and the check scores those same settings.
 - **The window.** An adaptive detector learns every gap, and keeps the latest ones, as many as its
   setting says. The running sums behind its mean and deviation are always those of these gaps.
 
@@ -133,7 +181,10 @@ stop with a panic.
   to a million, on both sides of the switch of formulas and of the underflow. It also checks
   that `alarms` lists every alarm with the right verdict, and that `watch` puts each reading in the
   right row and column. For thresholds down to 1e-307, it checks an alarm's tick.
+- **`tune`'s tables.** That covers which kinds and windows get a row, their order and remarks,
+  whether any is marked best, and that a printed setting reads back as the one that was scored. The
+  reference works out both tables without a binary search.
 - **Printed suspicion never falls,** and is never overstated. That's tried on drawn values, and
   float by float where a digit turns or the form changes to an exponent.
-- Reading traces and settings, the default settings, `--min-deviation`, generating traces, the
-  chart's bars and the exit codes.
+- Reading traces, settings and lists, the default settings, `--min-deviation`, generating traces,
+  the chart's bars and the exit codes.
