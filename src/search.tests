@@ -1,4 +1,6 @@
+import random
 import ./judge { Score }
+import ./normal_tail { NormalTail, Surprise }
 import ./trace { Machine, Tick }
 
 fn found(model: Model, text: Str, allowance: Allowance) -> Text {
@@ -60,13 +62,21 @@ fn sketched(sketches: [Sketch]) -> Trace {
   Trace { interval: 8, end: 34, machines }
 }
 
+// A slow model of the search. It keeps the detectors that it has made, since a normal one takes
+// some 65 calls of C.
+type PlainSearch { model: Model, tuning: Tuning, candidates: List<Detector> = [] }
+
 // Replays each candidate in turn, up to the first that's too patient to raise any alarm.
-fn plain_quickest(model: Model, tuning: Tuning, sample: Trace, allowance: Allowance) -> Setting {
+fn PlainSearch.quickest(edit self, sample: Trace, allowance: Allowance) -> Setting {
   var within = List<Score>(), count = 0
   loop {
     count += 1
-    threshold = if model is :fixed { F64(count) } else { F64(count) / 1000.0 }
-    score = judge.score(Detector.new(Setting { model, threshold }, tuning), sample)
+    if count > @candidates.size {
+      threshold = if @model is :fixed { F64(count) } else { F64(count) / 1000.0 }
+      @candidates.push(Detector.new(Setting { model: @model, threshold }, @tuning))
+    }
+
+    score = judge.score(@candidates[count - 1], sample)
     if score.false_alarms <= allowance { within.push(score) }
     if score.false_alarms == 0 and score.detected == 0 { break }
   }
@@ -77,11 +87,44 @@ fn plain_quickest(model: Model, tuning: Tuning, sample: Trace, allowance: Allowa
   best?.setting else within[0].setting
 }
 
-test "the search agrees with trying every candidate" (sketches: [Sketch; 2], allowance: FewAlarms) {
-  sample = sketched(sketches)
-  tuning = Tuning { interval: 8, min_deviation: 20 }
+fn expect_agreement(edit plain: PlainSearch, sample: Trace, allowance: Allowance) {
+  expect Search.new(plain.model, plain.tuning, sample).quickest(allowance).setting
+    == plain.quickest(sample, allowance)
+}
+
+const sketch_tuning = Tuning { interval: 8, min_deviation: 20 }
+
+// Stands in for the C library, whose sandbox is too slow for so many calls. Like the normal tail,
+// this one gives a chance of a half at the mean.
+type LogisticTail {}
+
+LogisticTail is NormalTail {
+  fn surprise(self, z: F64) -> Surprise { (1.0 + z.exp()).log10() }
+}
+
+test "the search agrees with trying every candidate" (sketches: [Sketch; 2], allowance: FewAlarms)
+    with NormalTail = LogisticTail {} {
   for model in [Model.fixed, Model.exponential(3), Model.normal(2)] {
-    expect Search.new(model, tuning, sample).quickest(allowance).setting
-      == plain_quickest(model, tuning, sample, allowance)
+    var plain = PlainSearch { model, tuning: sketch_tuning }
+    expect_agreement(edit plain, sketched(sketches), allowance)
+  }
+}
+
+fn draw_tick_or_none(edit rng: random.Rng) -> EarlyTick? {
+  if rng.chance(0.7) { rng.between(0, 30) } else { none }
+}
+
+fn draw_sketch(edit rng: random.Rng) -> Sketch {
+  var others: [EarlyTick?; 4] = [none; 4]
+  for edit other in others { other = draw_tick_or_none(edit rng) }
+  Sketch { first: rng.between(0, 30), others, crash: draw_tick_or_none(edit rng) }
+}
+
+// This draws its own traces, so that they can all share one list of candidates.
+test "the search agrees with trying every normal candidate, as C scores them" {
+  var plain = PlainSearch { model: :normal(2), tuning: sketch_tuning }, rng = random.new(1)
+  for _ in 0..30 {
+    sample = sketched([draw_sketch(edit rng), draw_sketch(edit rng)])
+    expect_agreement(edit plain, sample, rng.between(0, 5))
   }
 }
