@@ -1,8 +1,9 @@
 # Notes
 ## Open questions about the spec
-- **Where does `tune --check` say that nothing crashed?** The ticket has no case of it. For the
-  first trace, the sentence ends that trace's report, and the check follows it. It's never said of
-  the check trace, where nothing is marked best, so a row can hold there with no crash to detect.
+- **Which minimum deviation does `auto` use before a machine's eleventh heartbeat?** The ticket says
+  that the machine "is replayed with" the number from its first ten gaps. To use it from the start,
+  a detector would have to see future heartbeats, which SPEC.md and rule 1 forbid. So the usual
+  default applies until the eleventh heartbeat arrives, and the measured number from that tick on.
 
 ## Rules that must always hold
 1. A detector never sees future heartbeats or the true crash times. Only the choice among settings,
@@ -18,8 +19,10 @@
 6. If any candidate of a `tune` row's kind and window is within the allowance and misses no crash,
    the row's setting is such a one, and no other is quicker.
 7. Giving a setting that `tune` printed to `compare`, with the same trace and `--min-deviation`,
-   gives exactly that row's numbers.
+   even `auto`, gives exactly that row's numbers.
 8. The check trace never changes which settings are found, or which is called best.
+9. One machine's heartbeats never change another machine's minimum deviation.
+10. `--min-deviation auto` changes no fixed or exponential setting's numbers.
 
 ## Other rules
 ### Traces
@@ -42,6 +45,10 @@
 - Every gap is learned, even one that raised an alarm.
 - The deviation is that of the window as a whole population. It's never less than `--min-deviation`,
   which by default is a twentieth of the interval, rounded down, and at least 1.
+- With `--min-deviation auto`, a machine has that default until its eleventh heartbeat. From then on
+  it has half the range of its first ten gaps, rounded down, and at least 1. The guessed gaps don't
+  count, and the window makes no difference.
+- `auto` is the only word that `--min-deviation` takes, so `Auto` is a wrong argument.
 
 ### Scoring
 - The allowance is a count of false alarms over the whole trace, 0 unless given. It doesn't limit
@@ -71,6 +78,8 @@
   explained if nothing crashed.
 - `--check` scores the same settings as `compare` would on the second trace, with that trace's own
   interval. Nothing is marked best there, and a row with neither remark says "held".
+- With `auto`, each machine of the check trace is measured afresh on that trace, whatever its name.
+- The sentence that nothing crashed is said of the first trace alone, before the check.
 - Either trace may be `-`, but not both. They're read in order, before anything is printed, and the
   first failure is the one reported. A mistake in the second says "check trace".
 
