@@ -11,13 +11,13 @@ pub type Model =
   | exponential(Window)  // It learns the mean gap.
   | normal(Window)       // It learns the gaps' mean and standard deviation.
 
-// What a detector is told before it hears anything.
-pub data Tuning {
-  interval: Period,
+// Without this, a machine that has been perfectly regular would be accused for one late tick.
+pub type MinDeviation =
+  | ticks(Period)  // It's the same for every machine.
+  | auto           // Each machine's is measured from its own first gaps.
 
-  // Without this, a machine that has been perfectly regular would be accused for one late tick.
-  min_deviation: Period,
-}
+// What a detector is told before it hears anything.
+pub data Tuning { interval: Period, min_deviation: MinDeviation }
 
 pub fn default_min_deviation(interval: Period) -> Period { max(interval / 20, 1) }
 
@@ -75,7 +75,21 @@ fn History.deviation(self) -> F64 {
   (F64(spread) / F64(count) - fraction * fraction).sqrt()
 }
 
-pub type Forecaster { model: Model, min_deviation: Period, history: History }
+const gaps_to_measure = 10
+
+fn measure_min_deviation(gaps: [Gap]) -> Period {
+  require gaps.size > 0
+
+  range = (gaps.max() else never) - (gaps.min() else never)
+  max(range / 2, 1)
+}
+
+pub type Forecaster {
+  model: Model,
+  min_deviation: Period,
+  first_gaps: List<Gap>?,  // The real gaps so far, while `auto` is waiting for enough to measure.
+  history: History,
+}
   claim @history.gaps.size <= @model.capacity()
 
 spec fn Model.capacity(self) -> Int {
@@ -86,25 +100,48 @@ spec fn Model.capacity(self) -> Int {
 }
 
 // An adaptive forecaster starts from two guessed gaps, a quarter of an interval to either side of
-// it, which are forgotten like any others.
+// it, which are forgotten like any others. `auto` starts from the default, since measuring gaps
+// before they're heard would show the detector the future.
 pub fn Forecaster.new(model: Model, tuning: Tuning) -> Forecaster {
-  claim result.model == model and result.min_deviation == tuning.min_deviation
+  claim result.model == model
+  claim if tuning.min_deviation is :ticks(given) {
+    result.min_deviation == given and result.first_gaps is none
+  }
 
-  var forecaster = Forecaster { model, min_deviation: tuning.min_deviation, history: History {} }
+  min_deviation = match tuning.min_deviation {
+    :ticks(given) => given
+    :auto => default_min_deviation(tuning.interval)
+  }
+
+  var forecaster = Forecaster { model, min_deviation, first_gaps: none, history: History {} }
   forecaster.learn(tuning.interval - tuning.interval / 4)
   forecaster.learn(tuning.interval + tuning.interval / 4)
+
+  // Measuring starts only now, so that the guesses don't count.
+  if tuning.min_deviation is :auto { forecaster.first_gaps = List<Gap>() }
   forecaster
 }
 
 pub fn Forecaster.learn(edit self, gap: Gap) {
   // Every gap is learned, and one is only forgotten when the setting's window is full.
-  claim @model == old @model and @min_deviation == old @min_deviation
+  claim @model == old @model
   spec heard = (old @history.gaps).items() + [gap]
   claim @history.gaps.items() == heard[max(heard.size - @model.capacity(), 0)..]
+
+  // A minimum deviation that was given, or has been measured, never changes.
+  claim if old @first_gaps is none { @first_gaps is none and @min_deviation == old @min_deviation }
 
   match @model {
     :fixed => {}
     :exponential(window) | :normal(window) => @history.add(gap, window)
+  }
+
+  if edit @first_gaps is some(gaps) {
+    gaps.push(gap)
+    if gaps.size == gaps_to_measure {
+      @min_deviation = measure_min_deviation(gaps)
+      @first_gaps = none
+    }
   }
 }
 

@@ -1,5 +1,5 @@
 fn after(model: Model, interval: Period, gaps: [Gap]) -> Forecast {
-  var forecaster = Forecaster.new(model, Tuning { interval, min_deviation: 1 })
+  var forecaster = Forecaster.new(model, Tuning { interval, min_deviation: :ticks(1) })
   for gap in gaps { forecaster.learn(gap) }
   forecaster.forecast()
 }
@@ -14,7 +14,7 @@ test "an adaptive forecast starts from the interval" {
 }
 
 test "a perfectly regular machine gets the least deviation" {
-  var forecaster = Forecaster.new(:normal(2), Tuning { interval: 100, min_deviation: 7 })
+  var forecaster = Forecaster.new(:normal(2), Tuning { interval: 100, min_deviation: :ticks(7) })
   for _ in 0..2 { forecaster.learn(100) }
   expect forecaster.forecast() == Forecast { center: 100.0, scale: 7.0 }
 }
@@ -45,4 +45,31 @@ test "the forecast matches the textbook's mean and deviation" (
 
   exponential = after(:exponential(window), 100, gaps.map(gap => Gap(gap)))
   expect exponential.lateness(30).is_near(-(-30.0 / mean).exp().log10(), 1e-9)
+}
+
+// With a window of 2, two equal gaps have no deviation, so the scale after them is the minimum.
+fn auto_scale(interval: Period, gaps: [Gap]) -> F64 {
+  var forecaster = Forecaster.new(:normal(2), Tuning { interval, min_deviation: :auto })
+  for gap in gaps { forecaster.learn(gap) }
+  forecaster.forecast().scale
+}
+
+fn steady(count: Size) -> List<Gap> { List.filled(count, Gap(100)) }
+
+test "auto has the default for nine gaps, and half their range from the tenth" {
+  expect auto_scale(100, [125, 80] + steady(7)) == 5.0
+  expect auto_scale(100, [125, 80] + steady(8)) == 22.0
+}
+
+test "auto measures the tenth gap, and no later one" {
+  expect auto_scale(100, steady(9) + [140, 900] + steady(each(2, 9, 30))) == 20.0
+}
+
+test "auto leaves out the guessed gaps, and gives at least 1" {
+  expect auto_scale(100, steady(10)) == 1.0
+  expect auto_scale(100, [101] + steady(9)) == 1.0
+}
+
+test "auto can measure the widest range" {
+  expect auto_scale(max_tick, [max_tick, 1] + steady(8)) == F64(max_tick / 2 - 1)
 }

@@ -2,7 +2,10 @@ import ./forecast { Tuning }
 import ./trace { Beats }
 
 fn timeout_of_ten() -> Detector {
-  Detector.new(Setting { model: :fixed, threshold: 10.0 }, Tuning { interval: 5, min_deviation: 1 })
+  Detector.new(
+    Setting { model: :fixed, threshold: 10.0 },
+    Tuning { interval: 5, min_deviation: :ticks(1) },
+  )
 }
 
 // Judges a timeout of 10 ticks, in a trace that ends at 100.

@@ -103,7 +103,7 @@ fn read_check_trace(file: cli.FileOrDash) -> Trace {
 fn tuning(trace: Trace, min_deviation: Period?) -> Tuning {
   Tuning {
     interval: trace.interval,
-    min_deviation: min_deviation else forecast.default_min_deviation(trace.interval),
+    min_deviation: :ticks(min_deviation else forecast.default_min_deviation(trace.interval)),
   }
 }
 
@@ -187,7 +187,7 @@ spec fn came_from(trace: Trace, file: cli.FileOrDash) -> Bool {
 
 spec fn is_tuning_for(told: Tuning, trace: Trace, min_deviation: Period?) -> Bool {
   told.interval == trace.interval
-    and told.min_deviation == (min_deviation else max(trace.interval / 20, 1))
+    and told.min_deviation == :ticks(min_deviation else max(trace.interval / 20, 1))
 }
 
 fn list_alarms(trace: Trace, setting: Setting, options: Alarms) {
@@ -228,7 +228,7 @@ fn run(command: Command) {
   claim before Detector.new(_, told) {
     any trace.parse(_) returned input {
       told.interval == input.interval
-        and told.min_deviation == (command.min_deviation() else max(input.interval / 20, 1))
+        and told.min_deviation == :ticks(command.min_deviation() else max(input.interval / 20, 1))
     }
   }
 

@@ -3,7 +3,7 @@ import ./forecast { Tuning }
 
 fn detector(text: Str) -> Detector {
   setting = Setting.read(text) else panic("not a setting")
-  Detector.new(setting, Tuning { interval: 8, min_deviation: 1 })
+  Detector.new(setting, Tuning { interval: 8, min_deviation: :ticks(1) })
 }
 
 test "a silence only counts against a threshold for as long as the machine is healthy" {

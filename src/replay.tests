@@ -1,10 +1,10 @@
 import ./detector { Setting }
-import ./forecast { Model, Tuning }
+import ./forecast { MinDeviation, Model, Tuning }
 import ./normal_tail { NormalTail }
 
-fn detector(text: Str) -> Detector {
+fn detector(text: Str, min_deviation: MinDeviation = :ticks(1)) -> Detector {
   setting = Setting.read(text) else panic("not a setting")
-  Detector.new(setting, Tuning { interval: 8, min_deviation: 1 })
+  Detector.new(setting, Tuning { interval: 8, min_deviation })
 }
 
 test "a heartbeat that arrives on the deadline is in time, and one tick later isn't" {
@@ -40,24 +40,31 @@ table Case    | text: Str           | window: Int | threshold: F64 {
   far_tail    | "normal:400:2"      | 2           | 400.0
 }
 
+fn plain_min_deviation(min_deviation: MinDeviation, real_gaps: [F64]) -> F64 {
+  if min_deviation is :ticks(given) { return F64(given) }
+  if real_gaps.size < 10 { return 1.0 }
+  in_order = real_gaps[..10].sorted_by(gap => gap)
+  max(((in_order[9] - in_order[0]) / 2.0).floor(), 1.0)
+}
+
 // The textbook's suspicion at a tick, from the heartbeats that have arrived by then.
-fn plain_suspicion(case: Case, heard: [Tick], tick: Int) -> F64 {
+fn plain_suspicion(case: Case, min_deviation: MinDeviation, heard: [Tick], tick: Int) -> F64 {
   silence = F64(tick - heard[heard.size - 1])
   var gaps: List<F64> = [6.0, 10.0]
   for i in 1..heard.size { gaps.push(F64(heard[i] - heard[i - 1])) }
   recent = gaps.last_items(case.window)
   mean = recent.sum() / F64(recent.size)
   variance = recent.map(gap => (gap - mean) * (gap - mean)).sum() / F64(recent.size)
+  deviation = max(variance.sqrt(), plain_min_deviation(min_deviation, gaps[2..]))
   match case {
     :fixed => silence
     :exponential => -(-silence / mean).exp().log10()
-    :eager | :patient | :far_tail =>
-      NormalTail.surprise((silence - mean) / max(variance.sqrt(), 1.0))
+    :eager | :patient | :far_tail => NormalTail.surprise((silence - mean) / deviation)
   }
 }
 
 // Lives through every tick, as a real detector would.
-fn plain_alarms(case: Case, beats: [Tick], end: Tick) -> List<Alarm> {
+fn plain_alarms(case: Case, min_deviation: MinDeviation, beats: [Tick], end: Tick) -> List<Alarm> {
   var heard = List<Tick>(), found = List<Alarm>(), is_standing = false
   for tick in beats[0]..=end {
     if beats.has(tick) {
@@ -66,7 +73,7 @@ fn plain_alarms(case: Case, beats: [Tick], end: Tick) -> List<Alarm> {
       is_standing = false
     }
 
-    if not is_standing and plain_suspicion(case, heard, tick) >= case.threshold {
+    if not is_standing and plain_suspicion(case, min_deviation, heard, tick) >= case.threshold {
       found.push(Alarm { last_heard: heard[heard.size - 1], raised: tick, cleared: none })
       is_standing = true
     }
@@ -83,6 +90,8 @@ fn beats_after(waits: [Wait]) -> Beats {
   beats
 }
 
+const min_deviations: List<MinDeviation> = [:ticks(1), :auto]
+
 test "the alarms match those of a detector that's asked at every tick" (
   case: Case,
   waits: List<Wait>,
@@ -90,7 +99,10 @@ test "the alarms match those of a detector that's asked at every tick" (
 ) {
   beats = beats_after(waits)
   end = beats[beats.size - 1] + last_wait - 1
-  expect alarms(detector(case.text), beats, end) == plain_alarms(case, beats, end)
+  for min_deviation in min_deviations {
+    expect alarms(detector(case.text, min_deviation), beats, end)
+      == plain_alarms(case, min_deviation, beats, end)
+  }
 }
 
 test "later heartbeats change no alarm that was already raised" (
@@ -98,13 +110,25 @@ test "later heartbeats change no alarm that was already raised" (
   waits: List<Wait>,
   now: u8,
 ) {
-  subject = detector(case.text)
   beats = beats_after(waits)
   present = Int(now) + 2
   end = max(beats[beats.size - 1], present)
-  in_hindsight = alarms(subject, beats, end).map(alarm => alarm.raised)
-  at_the_time = alarms(subject, beats.filter(tick => tick <= present), present)
-  expect at_the_time.map(alarm => alarm.raised) == in_hindsight.filter(tick => tick <= present)
+  for min_deviation in min_deviations {
+    subject = detector(case.text, min_deviation)
+    in_hindsight = alarms(subject, beats, end).map(alarm => alarm.raised)
+    at_the_time = alarms(subject, beats.filter(tick => tick <= present), present)
+    expect at_the_time.map(alarm => alarm.raised) == in_hindsight.filter(tick => tick <= present)
+  }
+}
+
+test "with auto, a pause among the first ten gaps doesn't excuse itself, but does the next one" {
+  var waits = List.filled(20, Wait(8))
+  at = each(0..10)
+  waits[at] = 60
+  waits[19] = 60
+  beats = beats_after(waits)
+  found = alarms(detector("normal:3:4", :auto), beats, beats[20])
+  expect found.map(alarm => alarm.last_heard) == [beats[at]]
 }
 
 test "a reading is that of a detector that has only the heartbeats so far" (
@@ -115,8 +139,10 @@ test "a reading is that of a detector that has only the heartbeats so far" (
   beats = beats_after(waits)
   present = Int(now) + 2
   end = max(beats[beats.size - 1], present)
-  reading = Playback.new(detector(case.text), beats, end).read(present)
-  expected = plain_suspicion(case, beats.filter(tick => tick <= present), present)
-  expect reading.suspicion.is_near(expected, 1e-9 * max(expected, 1.0))
-  expect reading.is_alarmed == (expected >= case.threshold)
+  for min_deviation in min_deviations {
+    reading = Playback.new(detector(case.text, min_deviation), beats, end).read(present)
+    expected = plain_suspicion(case, min_deviation, beats.filter(tick => tick <= present), present)
+    expect reading.suspicion.is_near(expected, 1e-9 * max(expected, 1.0))
+    expect reading.is_alarmed == (expected >= case.threshold)
+  }
 }

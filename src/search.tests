@@ -5,7 +5,7 @@ import ./trace { Machine, Tick }
 
 fn found(model: Model, text: Str, allowance: Allowance) -> Text {
   sample = trace.parse(text) catch _ { panic("not a trace") }
-  tuning = Tuning { interval: sample.interval, min_deviation: 1 }
+  tuning = Tuning { interval: sample.interval, min_deviation: :ticks(1) }
   "{Search.new(model, tuning, sample).quickest(allowance).setting}"
 }
 
@@ -92,7 +92,7 @@ fn expect_agreement(edit plain: PlainSearch, sample: Trace, allowance: Allowance
     == plain.quickest(sample, allowance)
 }
 
-const sketch_tuning = Tuning { interval: 8, min_deviation: 20 }
+const sketch_tuning = Tuning { interval: 8, min_deviation: :ticks(20) }
 
 // Stands in for the C library, whose sandbox is too slow for so many calls. Like the normal tail,
 // this one gives a chance of a half at the mean.

@@ -64,7 +64,7 @@ test "a column of the table never falls as it crosses a million" (step: Stride) 
   (text, crossing) =
     each(("fixed:1e6", 1_000_000), ("exponential:1e6", 230_258_510), ("normal:1e6", 53_750))
   setting = Setting.read(text) else panic("not a setting")
-  detector = Detector.new(setting, Tuning { interval: 100, min_deviation: 5 })
+  detector = Detector.new(setting, Tuning { interval: 100, min_deviation: :ticks(5) })
   span = Span { from: crossing - 3 * step, to: crossing + 3 * step, step }
   var printed = List<u8>()
   write(
