@@ -16,6 +16,23 @@ pub type MinDeviation =
   | ticks(Period)  // It's the same for every machine.
   | auto           // Each machine's is measured from its own first gaps.
 
+pub MinDeviation is Shown {
+  fn text(self) -> Text {
+    match self {
+      :ticks(given) => "{given}"
+      :auto => "auto"
+    }
+  }
+}
+
+pub MinDeviation is FromText {
+  misfit = "must be from 1 to 4,000,000,000,000,000 whole ticks, or auto"
+
+  fn read(text: Str) -> MinDeviation? {
+    if text == "auto" { :auto } else { :ticks(try Period.of(try text.to_int())) }
+  }
+}
+
 // What a detector is told before it hears anything.
 pub data Tuning { interval: Period, min_deviation: MinDeviation }
 

@@ -73,3 +73,7 @@ test "auto leaves out the guessed gaps, and gives at least 1" {
 test "auto can measure the widest range" {
   expect auto_scale(max_tick, [max_tick, 1] + steady(8)) == F64(max_tick / 2 - 1)
 }
+
+test "a minimum deviation prints as it's read" (min_deviation: MinDeviation) {
+  expect MinDeviation.read("{min_deviation}") == min_deviation
+}

@@ -6,7 +6,7 @@ import ./alarm_report
 import ./comparison
 import ./curve { Answers, library_gave }
 import ./detector { Detector, Setting, default_window }
-import ./forecast { Tuning }
+import ./forecast { MinDeviation, Tuning }
 import ./judge
 import ./number_lists { Allowances, Windows }
 import ./practice { Recipe }
@@ -30,8 +30,12 @@ type Command =
 type Settings = List<Setting> where it.size > 0
 
 data Compare {
-  allow: Allowance = 0,    // how many false alarms the best setting may raise
-  min_deviation: Period?,  // the least deviation that a normal detector assumes (interval / 20)
+  allow: Allowance = 0,  // how many false alarms the best setting may raise
+
+  // the least deviation that a normal detector assumes (interval / 20), or
+  // auto for half the range of each machine's first ten gaps, once they're
+  // heard. A pause among them makes that machine slow to be suspected
+  min_deviation: MinDeviation?,
 }
 
 data Tune {
@@ -41,41 +45,52 @@ data Tune {
   // how many gaps an adaptive detector remembers
   window: Windows = Windows { items: [default_window] },
 
-  min_deviation: Period?,  // the least deviation that a normal detector assumes (interval / 20)
+  // the least deviation that a normal detector assumes (interval / 20), or
+  // auto for half the range of each machine's first ten gaps, once they're
+  // heard. A pause among them makes that machine slow to be suspected
+  min_deviation: MinDeviation?,
+
   check: cli.FileOrDash?,  // a second trace, to see whether the settings hold on it
 }
 
 data Alarms {
-  min_deviation: Period?,  // the least deviation that a normal detector assumes (interval / 20)
+  // the least deviation that a normal detector assumes (interval / 20), or
+  // auto for half the range of each machine's first ten gaps, once they're
+  // heard. A pause among them makes that machine slow to be suspected
+  min_deviation: MinDeviation?,
 }
 
 data Watch {
-  from: Tick?,             // the first tick to show (the machine's last heartbeat)
-  to: Tick?,               // the last tick to show (five intervals later)
-  step: Period?,           // ticks between rows (a twentieth of the span)
-  min_deviation: Period?,  // the least deviation that a normal detector assumes (interval / 20)
+  from: Tick?,    // the first tick to show (the machine's last heartbeat)
+  to: Tick?,      // the last tick to show (five intervals later)
+  step: Period?,  // ticks between rows (a twentieth of the span)
+
+  // the least deviation that a normal detector assumes (interval / 20), or
+  // auto for half the range of each machine's first ten gaps, once they're
+  // heard. A pause among them makes that machine slow to be suspected
+  min_deviation: MinDeviation?,
 }
 
 Command is cli.Cli
 
 Compare is cli.Cli {
-  allow as "--allow N", min_deviation as "--min-deviation TICKS"
+  allow as "--allow N", min_deviation as "--min-deviation TICKS|auto"
 }
 
 Tune is cli.Cli {
   allow as "--allow N,...",
   window as "--window N,...",
-  min_deviation as "--min-deviation TICKS",
+  min_deviation as "--min-deviation TICKS|auto",
   check as "--check TRACE"
 }
 
-Alarms is cli.Cli { min_deviation as "--min-deviation TICKS" }
+Alarms is cli.Cli { min_deviation as "--min-deviation TICKS|auto" }
 
 Watch is cli.Cli {
   from as "--from TICK",
   to as "--to TICK",
   step as "--step TICKS",
-  min_deviation as "--min-deviation TICKS"
+  min_deviation as "--min-deviation TICKS|auto"
 }
 
 // The claims about alarms are for a calibrated detector, and no command replays any other.
@@ -100,10 +115,10 @@ fn read_check_trace(file: cli.FileOrDash) -> Trace {
   read_trace(file) catch :bad_trace(message) { fail Failure.bad_trace("check trace: {message}") }
 }
 
-fn tuning(trace: Trace, min_deviation: Period?) -> Tuning {
+fn tuning(trace: Trace, min_deviation: MinDeviation?) -> Tuning {
   Tuning {
     interval: trace.interval,
-    min_deviation: :ticks(min_deviation else forecast.default_min_deviation(trace.interval)),
+    min_deviation: min_deviation else :ticks(forecast.default_min_deviation(trace.interval)),
   }
 }
 
@@ -185,9 +200,9 @@ spec fn came_from(trace: Trace, file: cli.FileOrDash) -> Bool {
   any read_trace(source) returned input { identical(source, file) and identical(input, trace) }
 }
 
-spec fn is_tuning_for(told: Tuning, trace: Trace, min_deviation: Period?) -> Bool {
+spec fn is_tuning_for(told: Tuning, trace: Trace, min_deviation: MinDeviation?) -> Bool {
   told.interval == trace.interval
-    and told.min_deviation == :ticks(min_deviation else max(trace.interval / 20, 1))
+    and told.min_deviation == (min_deviation else :ticks(max(trace.interval / 20, 1)))
 }
 
 fn list_alarms(trace: Trace, setting: Setting, options: Alarms) {
@@ -206,7 +221,7 @@ fn watch(trace: Trace, name: Str, settings: Settings, options: Watch) {
   print_with(add => timeline.write(detectors, machine, trace.end, span, add))
 }
 
-spec fn Command.min_deviation(self) -> Period? {
+spec fn Command.min_deviation(self) -> MinDeviation? {
   match self {
     :generate(_) => none
     :compare(_, _, options) => options.min_deviation
@@ -228,7 +243,7 @@ fn run(command: Command) {
   claim before Detector.new(_, told) {
     any trace.parse(_) returned input {
       told.interval == input.interval
-        and told.min_deviation == :ticks(command.min_deviation() else max(input.interval / 20, 1))
+        and told.min_deviation == (command.min_deviation() else :ticks(max(input.interval / 20, 1)))
     }
   }
 

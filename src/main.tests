@@ -442,3 +442,154 @@ test "tune says which trace is at fault, and prints no report" with scenarios {
       == refused(2, "only one of the two traces can be standard input")
   })
 }
+
+const mixed = """
+  interval 100
+  end 2400
+  beat calm 0 100 202 300 400 501 600 700 800 900 1000 1100 1200 1315 1415 1515 1615
+  crash calm 1650
+  beat noisy 10 110 190 315 405 515 615 710 815 915 1010 1110 1210 1310 1460 1560 1660 1760
+  crash noisy 1800
+  """
+
+test "auto gives each machine its own least deviation" with scenarios {
+  with_tool(() => {
+    expect run_command("alarms - normal:8:3 --min-deviation auto", input: mixed) == printed("""
+      machine  last heard  alarm  cleared  verdict
+      calm           1200   1312     1315  false alarm
+      calm           1615   1727        -  detected the crash at 1650, with a delay of 77
+      noisy          1760   1984        -  detected the crash at 1800, with a delay of 184
+      """)
+  })
+}
+
+test "auto measures just the first ten real gaps, and has the default with fewer" with scenarios {
+  input = """
+    interval 100
+    end 2400
+    beat even 0 100 200 300 400 500 600 700 800 900 1000
+    crash even 1050
+    beat late 1 105 201 301 401 501 601 701 801 901 1001 1041 1141 1241 1341
+    crash late 1350
+    beat nine 2 127 207 307 407 507 607 707 807 907
+    beat nine 127
+    crash nine 950
+    beat ten 3 128 228 328 428 528 628 728 828 928 1008
+    crash ten 1050
+    """
+  with_tool(() => {
+    expect run_command("alarms - normal:8:3 --min-deviation auto", input: input) == printed("""
+      machine  last heard  alarm  cleared  verdict
+      even           1000   1106        -  detected the crash at 1050, with a delay of 56
+      late           1341   1464        -  detected the crash at 1350, with a delay of 114
+      nine            907   1036        -  detected the crash at 950, with a delay of 86
+      ten            1008   1225        -  detected the crash at 1050, with a delay of 175
+      """)
+  })
+}
+
+test "watch goes by auto" with scenarios {
+  command = "watch - noisy fixed:250 exponential:1 normal:8:3 normal:8"
+    + " --from 1800 --to 2000 --step 50 --min-deviation auto"
+  with_tool(() => {
+    expect run_command(command, input: mixed) == printed("""
+         tick  silence  truth     fixed:250    exponential:1    normal:8:3      normal:8
+         1800       40  crashed      40.000            0.169         0.001         0.000
+         1850       90  crashed      90.000            0.380         0.170         0.144
+         1900      140  crashed     140.000            0.592         1.461         1.349
+         1950      190  crashed     190.000            0.804         4.667         4.446
+         2000      240  crashed     240.000            1.015 !      10.006 !       9.671 !
+
+      A ! marks suspicion that has reached its threshold.
+      """)
+  })
+}
+
+test "auto changes no reading before the eleventh heartbeat" with scenarios {
+  command = "watch - noisy normal:8:3 --from 10 --to 1009 --step 37"
+  with_tool(() => {
+    usual = run_command(command, input: mixed)
+    expect usual.exit_code == 0
+    expect run_command("{command} --min-deviation auto", input: mixed) == usual
+  })
+}
+
+test "compare goes by auto" with scenarios {
+  command = "compare - fixed:250 exponential:1 normal:1:3 normal:8:3 --min-deviation auto"
+  input = """
+    interval 100
+    end 2400
+    beat noisy 10 110 190 315 405 515 615 710 815 915 1010 1110 1210 1310 1460 1560 1660 1760
+    crash noisy 1800
+    """
+  with_tool(() => {
+    expect run_command(command, input: input) == printed("""
+      1 machine, 18 heartbeats and 1 crash, up to tick 2400.
+
+                      false     time   missed   mean  worst
+      setting        alarms  accused  crashes  delay  delay       jumpy|slow
+      fixed:250           0       0%        0  210.0    210            |##########
+      exponential:1       0       0%        0  197.0    197            |##########
+      normal:1:3          1    1.17%        0   89.0     89  !!!!!!!!!!|#####       over allowance
+      normal:8:3          0       0%        0  184.0    184            |#########   <- best
+
+      Allowance: 0 false alarms.
+      Best tested: normal:8:3, with 0 false alarms and a mean delay of 184.0 ticks.
+      """)
+  })
+}
+
+test "tune goes by auto, and measures the check trace's machines afresh" with scenarios {
+  command = "tune mixed.trace --window 3 --check - --min-deviation auto"
+  input = """
+    interval 100
+    end 2400
+    beat calm 0 130 200 310 400 500 600 700 800 900 1000 1100 1200 1360 1460 1560 1660
+    crash calm 1700
+    beat noisy 10 113 210 310 410 510 610 710 810 910 1010 1110 1210 1340 1440 1540 1640
+    crash noisy 1700
+    """
+  with_tool(() => {
+    scenarios.write_file("mixed.trace", mixed)
+    expect run_command(command, input: input) == printed("""
+      2 machines, 35 heartbeats and 2 crashes, up to tick 2400.
+
+                                   false     time   missed   mean  worst
+      allow  setting              alarms  accused  crashes  delay  delay
+          0  fixed:150                 0       0%        0  112.5    115  <- best
+          0  exponential:0.648:3       0       0%        0  112.5    115
+          0  normal:11.893:3           0       0%        0  147.5    215
+
+      Checked on 2 machines, 34 heartbeats and 2 crashes, up to tick 2400.
+
+                                   false     time   missed   mean  worst
+      allow  setting              alarms  accused  crashes  delay  delay
+          0  fixed:150                 1    0.29%        0  100.0    110  over allowance
+          0  exponential:0.648:3       1    0.29%        0  100.0    110  over allowance
+          0  normal:11.893:3           1    0.24%        0  166.5    271  over allowance
+      """)
+  })
+}
+
+test "each row that tune prints with auto has the numbers of compare with auto" with scenarios {
+  with_tool(() => {
+    report = run_command("tune - --allow 0,2 --window 3 --min-deviation auto", input: mixed)
+    rows = tuned_rows(report.stdout)
+    expect rows.size == 6
+    for row in rows {
+      compared = run_command("compare - {row[0]} --min-deviation auto", input: mixed)
+      expect compared.stdout.lines()[4].words().list()[..6].join(" ") == row[..6].join(" ")
+    }
+  })
+}
+
+test "each command offers auto in its help, and refuses any other word" with scenarios {
+  command = each("compare in", "tune in", "alarms in normal:8", "watch in db normal:8")
+  message = "--min-deviation must be from 1 to 4,000,000,000,000,000 whole ticks, or auto"
+  with_tool(() => {
+    expect run_command("{command} --help").stdout.contains("--min-deviation TICKS|auto")
+    for word in ["Auto", "automatic", "0", "1.5", "4000000000000001"] {
+      expect run_command("{command} --min-deviation {word}") == refused(2, "{message} (see --help)")
+    }
+  })
+}
