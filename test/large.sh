@@ -17,11 +17,19 @@ test "$(grep -c -e healthy -e crashed out)" -eq 1001
 
 # Tuning a day of 100 machines takes about two seconds, and `compare` agrees with each row.
 "$PROGRAM" generate --machines 100 --duration 86400000 > day
-timeout 30 "$PROGRAM" tune day --allow 0,10,1000 > out
-awk '$2 ~ /:/ { print $2, $3, $4, $5, $6, $7 }' out > tuned
-test "$(wc -l < tuned)" -eq 9
-"$PROGRAM" compare day $(cut -d ' ' -f 1 tuned) > out
-awk '$1 ~ /:./ { print $1, $2, $3, $4, $5, $6 }' out | cmp - tuned
+tune_day() {
+  timeout 30 "$PROGRAM" tune day --allow 0,10,1000 "$@" > out
+  awk '$2 ~ /:/ { print $2, $3, $4, $5, $6, $7 }' out > tuned
+  test "$(wc -l < tuned)" -eq 9
+  "$PROGRAM" compare day $(cut -d ' ' -f 1 tuned) "$@" > out
+  awk '$1 ~ /:./ { print $1, $2, $3, $4, $5, $6 }' out | cmp - tuned
+}
+tune_day
+
+# So it does with auto, which changes only the normal rows.
+grep -v '^normal' tuned > usual
+tune_day --min-deviation auto
+grep -v '^normal' tuned | cmp - usual
 
 # These delays add up to more than 64 bits.
 {

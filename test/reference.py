@@ -19,7 +19,7 @@ getcontext().Emin = MIN_EMIN
 LN_10 = Decimal(10).ln()
 ROOT_2_PI = (2 * Decimal("3.14159265358979323846264338327950288419716939937510582097494")).sqrt()
 
-Trace = collections.namedtuple("Trace", "text interval end beats crashes")
+Trace = collections.namedtuple("Trace", "text interval end beats crashes is_auto", defaults=[False])
 Setting = collections.namedtuple("Setting", "text kind threshold window")
 Alarm = collections.namedtuple("Alarm", "last_heard raised cleared")
 Score = collections.namedtuple("Score",
@@ -32,6 +32,15 @@ reached = set()
 def run(*arguments, trace=None):
     command = [os.environ["PROGRAM"], *map(str, arguments)]
     return subprocess.run(command, input=trace, text=True, capture_output=True, check=True).stdout
+
+
+def replay(*arguments, trace):
+    options = ["--min-deviation", "auto"] if trace.is_auto else []
+    return run(*arguments, *options, trace=trace.text)
+
+
+def with_auto(trace):
+    return trace._replace(is_auto=True)
 
 
 def read_trace(text):
@@ -83,12 +92,19 @@ def deviations_to_reach(threshold):
     return high
 
 
+def min_deviation(trace, heard):
+    if not trace.is_auto or len(heard) < 11:
+        return max(trace.interval // 20, 1)
+    gaps = [b - a for a, b in zip(heard, heard[1:11])]
+    return max((max(gaps) - min(gaps)) // 2, 1)
+
+
 def mean_and_deviation(setting, trace, heard):
     guesses = [trace.interval - trace.interval // 4, trace.interval + trace.interval // 4]
     gaps = (guesses + [b - a for a, b in zip(heard, heard[1:])])[-setting.window:]
     count, total = len(gaps), sum(gaps)
     deviation = Decimal(count * sum(gap * gap for gap in gaps) - total * total).sqrt() / count
-    return Decimal(total) / count, max(deviation, trace.interval // 20, 1)
+    return Decimal(total) / count, max(deviation, min_deviation(trace, heard))
 
 
 def timeout(setting, trace, heard):
@@ -131,7 +147,7 @@ def check_alarms(trace, setting):
         if found:
             reached.add(setting.text)
 
-    rows = run("alarms", "-", setting.text, trace=trace.text).splitlines()[1:]
+    rows = replay("alarms", "-", setting.text, trace=trace).splitlines()[1:]
     assert [" ".join(row.split()) for row in rows] == expected, (setting.text, trace.text)
     reached.update(words for words in VERDICTS if any(words in row for row in rows))
     return expected
@@ -177,7 +193,7 @@ def check_score(row, expected):
 
 def check_compare(trace, settings, scores, allowance):
     texts = [setting.text for setting in settings]
-    lines = run("compare", "-", *texts, "--allow", allowance, trace=trace.text).splitlines()
+    lines = replay("compare", "-", *texts, "--allow", allowance, trace=trace).splitlines()
     rows, outcome = lines[4:-3], lines[-1]
     assert [row.split()[0] for row in rows] == texts
 
@@ -222,8 +238,8 @@ def cut_short(number):
 
 def check_watch(trace, settings, name, first, last):
     step = max((last - first) // 6, 1)
-    table = run("watch", "-", name, *(setting.text for setting in settings),
-                "--from", first, "--to", last, "--step", step, trace=trace.text)
+    table = replay("watch", "-", name, *(setting.text for setting in settings),
+                   "--from", first, "--to", last, "--step", step, trace=trace)
     for tick, row in zip([*range(first, last, step), last], table.splitlines()[1:-2], strict=True):
         heard = [beat for beat in trace.beats[name] if beat <= tick]
         truth = "crashed" if trace.crashes.get(name, math.inf) <= tick else "healthy"
@@ -274,8 +290,8 @@ def check_tuned_row(row, allowance, setting, expected, otherwise):
 def check_tune(trace, second):
     with open("second.trace", "w") as file:
         file.write(second.text)
-    report = run("tune", "-", "--allow", "0,1,3,20", "--window", "100,3", "--check", "second.trace",
-                 trace=trace.text)
+    report = replay("tune", "-", "--allow", "0,1,3,20", "--window", "100,3",
+                    "--check", "second.trace", trace=trace)
     sections = report.split("\n\n")
     assert len(sections) == (4 if trace.crashes else 5), report
     rows, checked_rows = (iter(sections[at].splitlines()[2:]) for at in (1, -1))
@@ -315,14 +331,14 @@ def generated_trace(seed, interval):
                           "--duration", 200 * interval, "--pauses", 4, "--loss", 2))
 
 
-def awkward_trace(seed):
+def awkward_trace(seed, most_gaps=12):
     """Has what `generate` never makes: very long silences, crashes at any time, and no order."""
     rng = random.Random(seed)
     interval = rng.choice([1, 3, 10, 1000, 10**6])
     lines, latest = [], 0
     for name in "abcd"[:rng.randint(1, 4)]:
         beats = [rng.randint(0, 3 * interval)]
-        for _ in range(rng.randint(0, 12)):
+        for _ in range(rng.randint(0, most_gaps)):
             stretch = rng.choice([1, 1, 1, 1, 1, 1, 2, 3, 40, 2000])
             beats.append(beats[-1] + stretch * interval + rng.randint(-interval, interval) // 4)
         lines += [f"beat {name} {tick}" for tick in beats]
@@ -352,8 +368,9 @@ TUNINGS = [f"tuned {how}" for how in
            ["to the quickest", "past a tie", "to the lowest", "to the highest"]]
 
 generated = [generated_trace(*pair) for pair in enumerate([7, 1000, 10**6, 10**9])]
+measured = [with_auto(awkward_trace(seed, most_gaps=25)) for seed in range(20)]
 settings = [read_setting(text) for text in SETTINGS]
-for trace in generated + [awkward_trace(seed) for seed in range(40)]:
+for trace in [*generated, *map(awkward_trace, range(40)), with_auto(generated[1]), *measured]:
     for setting in settings:
         rows = check_alarms(trace, setting)
         if trace in generated and setting.text in ORDINARY:
@@ -372,6 +389,9 @@ for trace in generated + [awkward_trace(seed) for seed in range(40)]:
 
 for seed in range(40):
     check_tune(awkward_trace(seed), awkward_trace(seed + 1))
+
+for first, second in zip(measured, measured[1:]):
+    check_tune(first, second)
 
 for exponent in [*range(20, 300, 20), *range(300, 326)]:
     check_tiny_threshold(f"1e-{exponent}")
