@@ -97,14 +97,24 @@ const gaps_to_measure = 10
 fn measure_min_deviation(gaps: [Gap]) -> Period {
   require gaps.size > 0
 
+  claim is_half_the_range(result, gaps)
+
   range = (gaps.max() else never) - (gaps.min() else never)
   max(range / 2, 1)
 }
 
+pub spec fn is_half_the_range(half: Int, gaps: [Int]) -> Bool {
+  any longest in gaps {
+    any shortest in gaps {
+      half == max((longest - shortest) / 2, 1) and every gap in gaps { shortest <= gap <= longest }
+    }
+  }
+}
+
 pub type Forecaster {
   model: Model,
-  min_deviation: Period,
-  first_gaps: List<Gap>?,  // The real gaps so far, while `auto` is waiting for enough to measure.
+  pub readonly min_deviation: Period,
+  pub readonly first_gaps: List<Gap>?,  // The real gaps so far, until `auto` has enough to measure.
   history: History,
 }
   claim @history.gaps.size <= @model.capacity()
@@ -173,4 +183,9 @@ pub fn Forecaster.forecast(self) -> Forecast {
       scale: max(@history.deviation(), F64(@min_deviation)),
     }
   }
+}
+
+// They differ only in their minimum deviations, and aren't of the model that uses one.
+pub spec fn Forecaster.is_alike(self, other: Forecaster) -> Bool {
+  @model is not :normal(_) and @model == other.model and identical(@history, other.history)
 }

@@ -3,7 +3,7 @@ part proofs/replay
 
 import ./curve { Answers, library_gave }
 import ./detector { Detector, suspicion_never_falls, suspicion_of }
-import ./forecast { Forecast, Forecaster, lateness_never_falls }
+import ./forecast { Forecast, Forecaster, Model, Tuning, is_half_the_range, lateness_never_falls }
 import ./trace { Beats, Period, Tick, max_tick }
 
 // The ticks from one heartbeat up to the next. A heartbeat is heard before its tick is judged.
@@ -160,6 +160,7 @@ pub fn silences(untrained: Forecaster, beats: Beats, end: Tick) -> List<Silence>
   for i, since in beats {
     invariant found.size == i and identical(forecaster, trained(untrained, beats[..i]))
     invariant every k in 0..i { follows_beat(found[k], untrained, beats, k, end) }
+    invariant can_learn(untrained, beats[..i])
 
     if i > 0 { forecaster.learn(since - beats[i - 1]) }
     is_broken = i + 1 < beats.size
@@ -331,6 +332,66 @@ pub proof fn future_is_unseen(
   }
 }
 
+// A machine's minimum deviation comes from the tuning and its own heartbeats so far, and so from no
+// other machine's.
+pub proof fn min_deviation_is_its_own(
+  model: Model,
+  tuning: Tuning,
+  beats: Beats,
+  end: Tick,
+  i: Int,
+) {
+  require 0 <= i < beats.size, beats[beats.size - 1] <= end
+
+  spec untrained = Forecaster.new(model, tuning)
+  spec heard = beats[..i + 1]
+  claim if silences(untrained, beats, end) returns all {
+    forecaster = trained(untrained, heard)
+    identical(all[i].expected, forecaster.forecast())
+      and is_min_deviation_for(forecaster.min_deviation, tuning, heard)
+  }
+
+  if can_learn(untrained, heard) { measures_as_it_hears(model, tuning, heard) }
+}
+
+// No minimum deviation, whether given or measured, changes a fixed or an exponential replay.
+pub proof fn only_normal_uses_min_deviation(
+  model: Model,
+  tuning: Tuning,
+  other: Tuning,
+  beats: Beats,
+  end: Tick,
+) {
+  require model is not :normal(_), tuning.interval == other.interval, beats[beats.size - 1] <= end
+
+  spec first = Forecaster.new(model, tuning)
+  spec second = Forecaster.new(model, other)
+  claim if silences(first, beats, end) returns ours
+      and silences(second, beats, end) returns theirs {
+    identical(ours, theirs)
+  }
+
+  if silences(first, beats, end) returns ours and silences(second, beats, end) returns theirs {
+    prove every i in 0..beats.size { identical(ours[i], theirs[i]) } by {
+      prove follows_beat(ours[i], first, beats, i, end)
+      prove follows_beat(theirs[i], second, beats, i, end)
+      learn_alike(first, second, beats[..i + 1])
+    }
+  }
+}
+
+spec fn is_min_deviation_for(used: Int, tuning: Tuning, heard: [Tick]) -> Bool {
+  match tuning.min_deviation {
+    :ticks(given) => used == given
+    :auto if heard.size < 11 => used == max(tuning.interval / 20, 1)
+    :auto => is_half_the_range(used, gaps_between(heard[..11]))
+  }
+}
+
+spec fn gaps_between(heard: [Tick]) -> [Int] {
+  range_list(1, heard.size).map(i => heard[i] - heard[i - 1])
+}
+
 pub spec fn Alarm.stands_at(self, tick: Int) -> Bool {
   @raised <= tick and if @cleared is some(cleared) { tick < cleared }
 }
@@ -367,6 +428,8 @@ spec fn follows_beat(
     and silence.since == beats[i]
     and silence.is_broken == (i + 1 < beats.size)
     and silence.last_tick == (if silence.is_broken { beats[i + 1] - 1 } else { end })
+    and can_learn(untrained, beats[..i + 1])
+    and trained(untrained, beats[..i + 1]).forecast() returns _
     and identical(silence.expected, trained(untrained, beats[..i + 1]).forecast())
 }
 

@@ -52,3 +52,30 @@ proof fn last_heard_is_latest(alarm: Alarm, beats: Beats, tick: Int) {
     heard_in_silence(beats, i, tick)
   }
 }
+
+// No sum overflows as it hears these heartbeats. If one did, `trained` would mean nothing.
+spec fn can_learn(untrained: Forecaster, heard: [Tick]) -> Bool {
+  if heard.size < 2 { return true }
+  before = heard[..heard.size - 1]
+  gap = heard[heard.size - 1] - heard[heard.size - 2]
+  can_learn(untrained, before) and gap > 0 and with_gap(trained(untrained, before), gap) returns _
+}
+
+proof fn measures_as_it_hears(model: Model, tuning: Tuning, heard: [Tick]) {
+  require heard.size > 0, can_learn(Forecaster.new(model, tuning), heard)
+
+  spec now = trained(Forecaster.new(model, tuning), heard)
+  claim is_min_deviation_for(now.min_deviation, tuning, heard)
+  claim (now.first_gaps is not none) == (tuning.min_deviation is :auto and heard.size < 11)
+  claim if now.first_gaps is some(gaps) { gaps == gaps_between(heard) }
+
+  if heard.size > 1 { measures_as_it_hears(model, tuning, heard[..heard.size - 1]) }
+}
+
+proof fn learn_alike(ours: Forecaster, theirs: Forecaster, heard: [Tick]) {
+  require ours.is_alike(theirs), can_learn(ours, heard), can_learn(theirs, heard)
+
+  claim trained(ours, heard).is_alike(trained(theirs, heard))
+
+  if heard.size > 1 { learn_alike(ours, theirs, heard[..heard.size - 1]) }
+}
