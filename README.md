@@ -126,6 +126,33 @@ The normal score comes from C (src/normal_tail.c), which runs in a sandbox. It u
 `erfc` below the mean, and `erfc` above it. From 30 deviations on, shortly before the probability
 becomes too small to represent, it switches to a series for the probability's logarithm.
 
+### The minimum deviation
+A normal detector never assumes a deviation below `--min-deviation`, which by default is a twentieth
+of the interval. One number can't suit both calm and noisy machines, so `compare`, `tune`, `alarms`
+and `watch` also take `--min-deviation auto`. Each machine then gets half the range of its own first
+ten gaps, rounded down and at least 1, so gaps from 80 to 125 give 22. `tune --check` measures the
+second trace's machines afresh.
+
+```
+$ suspicion generate --pauses 0 | suspicion compare - normal:8:5 --min-deviation auto
+8 machines, 3,936 heartbeats and 4 crashes, up to tick 600000.
+
+             false     time   missed    mean  worst
+setting     alarms  accused  crashes   delay  delay       jumpy|slow
+normal:8:5       0       0%        0  1166.5   1524            |##########  <- best
+
+Allowance: 0 false alarms.
+Best tested: normal:8:5, with 0 false alarms and a mean delay of 1166.5 ticks.
+```
+
+Without `auto`, that setting raises 3 false alarms here, and has a mean delay of 840.3 ticks.
+
+A detector can't measure gaps that it hasn't heard yet. So a machine has the usual default until its
+eleventh heartbeat, and keeps it if that never comes.
+
+**A pause among a machine's first ten gaps makes it slow to be suspected** for the rest of the
+trace, since it's only measured once.
+
 ## What's proved, and what's only tested
 ### Proved
 These hold for any trace and setting, whenever the code returns. Those about suspicion assume that
@@ -157,6 +184,10 @@ the C code gives an input the same answer each time, and not that its answers ar
   trace and the options alone, and the check scores those same settings.
 - **The window.** An adaptive detector learns every gap, and keeps the latest ones, as many as its
   setting says. The running sums behind its mean and deviation are always those of these gaps.
+- **The minimum deviation.** With `auto`, a machine's is the default until its eleventh heartbeat,
+  and from then on half the range of its first ten gaps. Without `auto`, it's the given number or
+  the default throughout. No other machine's heartbeats change it, and it makes no difference to
+  what a fixed or exponential detector expects of any silence.
 
 ### Where the proofs stop
 They start at a trace that's been read, and end at numbers that are yet to be printed. "Suspicion"
@@ -186,5 +217,5 @@ stop with a panic.
   reference works out both tables without a binary search.
 - **Printed suspicion never falls,** and is never overstated. That's tried on drawn values, and
   float by float where a digit turns or the form changes to an exponent.
-- Reading traces, settings and lists, the default settings, `--min-deviation`, generating traces,
+- Reading traces, settings, lists and `--min-deviation`, the default settings, generating traces,
   the chart's bars and the exit codes.
