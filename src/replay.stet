@@ -299,8 +299,9 @@ pub proof fn alarms_ignore_the_future(
       last_heard_is_latest(alarm, beats, alarm.raised)
       prove other[0] <= alarm.raised
 
-      // So one of the other's alarms stands then. Without this step, the search is far longer.
+      // So one of the other's alarms stands then. Without these steps, the search is far longer.
       prove is_suspected(detector, answers, other, alarm.raised)
+      prove any twin in theirs { twin.stands_at(alarm.raised) }
       prove every twin in theirs {
         if twin.stands_at(alarm.raised) {
           twin.last_heard == alarm.last_heard and twin.raised == alarm.raised
