@@ -155,8 +155,8 @@ trace, since it's only measured once.
 
 ## What's proved, and what's only tested
 ### Proved
-These hold for any trace and setting, whenever the code returns. Those about suspicion assume that
-the C code gives an input the same answer each time, and not that its answers are right or in order.
+These hold for any trace and setting, whenever the program gives an answer. They assume that the C
+code gives an input the same answer each time, and not that its answers are right or in order.
 - **No future.** Suspicion at a tick comes from the heartbeats up to that tick alone, both for the
   alarms and for each reading that `watch` takes. If two machines' heartbeats have been the same so
   far, so have their alarms.
@@ -164,43 +164,46 @@ the C code gives an input the same answer each time, and not that its answers ar
   `--min-deviation`, and it hears a machine's heartbeats just as they were read, up to the trace's
   end. `tune` does use the whole trace, crashes included, to choose the setting.
 - **Suspicion never falls** from one tick to a later one, unless a heartbeat arrives.
-- **Alarms.** One stands at just the ticks at which suspicion reaches the threshold. It's dated to
-  the first such tick of its silence, and cleared by the next heartbeat. No silence has two.
-- **Scores.** The false alarms are just those of a setting's alarms that are raised while a machine
-  is healthy. Each crash is missed, or else detected by an alarm that's never cleared, and the total
-  delay is measured to those alarms. So a setting with no false alarms never suspects a healthy
-  machine, and one with no misses suspects every crashed machine at the end.
-- **The best setting.** `compare` scores each setting that you name, and the one that it recommends
-  is within the allowance and misses no crash. No other such setting has less delay, and a tie goes
-  to fewer false alarms and then to the earlier one. It recommends one if a machine crashed and any
-  setting qualifies.
-- **Tuned settings.** If any candidate of a row's kind and window is within the allowance and misses
-  no crash, `tune` finds such a one, and no other is quicker. A tie goes to fewer false alarms, and
-  then to the lower threshold. If nothing crashed or none qualifies, it finds the lowest within the
-  allowance, or else the highest. For fixed, that covers timeouts up to 4,000,000,000,000,001, which
-  is longer than any trace. A row that's marked best is so by `compare`'s rule.
-- **Tuned scores.** Each row's score, in either table, comes from the replay that `compare` uses,
-  with that trace's own interval. The settings are found, and the best is marked, from the first
-  trace and the options alone, and the check scores those same settings.
+- **Alarms.** A machine is under an alarm exactly when suspicion is at or above the threshold. The
+  alarm is dated to the first such tick of its silence, and cleared by the next heartbeat. No silence
+  has two.
+- **Scores.** An alarm counts as false exactly when it's raised while its machine is healthy. Each
+  crash is missed, or else detected by an alarm that's never cleared, and the total delay is measured
+  to those alarms. So a setting with no false alarms never suspects a healthy machine, and one with
+  no misses suspects every crashed machine at the end.
+- **The best setting.** A setting *qualifies* if it's within the allowance and misses no crash.
+  `compare` scores each setting that you name. If a machine crashed and any setting qualifies, it
+  recommends the one of those with the least delay. A tie goes to fewer false alarms, and then to the
+  earlier one.
+- **Tuned settings.** For each row, `tune` finds the quickest threshold that qualifies. A tie goes to
+  fewer false alarms, and then to the lower threshold. If nothing crashed or none qualifies, it finds
+  the lowest within the allowance, or the highest if none is within it. It chooses among the
+  multiples of 0.001 up to 1,000,000 or, for fixed, the whole numbers up to one past the largest
+  tick. A row that's marked best is so by `compare`'s rule.
+- **Tuned scores.** Each row, in either table, is scored as `compare` would score its setting on that
+  trace. The check scores the settings that were found on the first trace. It never changes them, or
+  which is marked best.
 - **The window.** An adaptive detector learns every gap, and keeps the latest ones, as many as its
   setting says. The running sums behind its mean and deviation are always those of these gaps.
-- **The minimum deviation.** With `auto`, a machine's is the default until its eleventh heartbeat,
-  and from then on half the range of its first ten gaps. Without `auto`, it's the given number or
-  the default throughout. No other machine's heartbeats change it, and it makes no difference to
-  what a fixed or exponential detector expects of any silence.
+- **The minimum deviation.** With `auto`, a machine has the default until its eleventh heartbeat.
+  From then on it has half the range of its first ten gaps, rounded down and at least 1. Without
+  `auto`, it has the given number or the default throughout. No other machine's heartbeats change
+  that number, and it never affects a fixed or exponential detector's suspicion. That a normal
+  detector really keeps to this minimum is only tested.
 
 ### Where the proofs stop
-They start at a trace that's been read, and end at numbers that are yet to be printed. "Suspicion"
-is the floating-point number that the program works out. The claims share its formulas with the
-code, so they'd still hold if a mean, a deviation or the C code's score were wrong.
+They start at a trace that's been read, and end before the tables and their marks are printed.
+"Suspicion" is the floating-point number that the program works out. The proofs use the program's own
+formulas for it, so they'd still hold if a mean, a deviation or either formula for phi were wrong.
 
 That number has about 16 digits. So an alarm can be a tick away from where exact arithmetic would
 put it, which starts to show when a silence lasts around a trillion ticks.
 
 ### Checked at run time
-A machine's heartbeats are in order, and none is after the end. A score from C is never negative or
-NaN. A forecast is in range, and no sum overflows. If one of these were false, the program would
-stop with a panic.
+Reading a trace sorts its heartbeats, and refuses one that's after the end. The program then checks
+that both were done. It also checks that a score from C is never negative or NaN, that the mean and
+deviation that it uses are in range, and that no sum overflows. If a check failed, it would stop with
+a panic.
 
 ### Only tested
 - **The formulas,** and the two gaps that a detector starts from. Whole replays are compared with a
