@@ -44,3 +44,53 @@ Each of these was seen. An owner could fairly want it as it is, but it could hur
    a person could read is quick: 10,000 rows take 0.7 s.
 8. **Names that only look alike are two machines,** as NOTES.md says. With `café` typed one way for
    ticks 0, 100 and 200, and the other way for 300 and 400, `fixed:150` raises a false alarm at 350.
+
+## 2027-01-07, a second review, at 084ebca
+**No bug found.** The code is the same as above, so this looked where that review didn't.
+
+### What was tried
+- The C helper: missing, killed during a run, paused with the program for a minute, on one core, and
+  with 16 runs at once. Each run gave the usual answer, or stopped with a message and a failing code.
+- The C formula by itself, at 17 million points from 37 deviations below the mean to 140 above. It's
+  within 2 parts in 10^13 of long doubles. None of 16 million floats of all sizes scored below 0 or NaN.
+- `generate` against NOTES.md's rules on 1,000 random recipes, each then piped into `compare` or
+  `tune`. On long traces, the jitter, pauses and losses came at the rates asked for.
+- 500 traces with bursts, drift or heavy tails, most with about enough gaps to fill the default
+  window. Moving them to Unix microseconds, and reordering or doubling their machines, changed only
+  what it should. The 21 default settings read back, the chart's bars fit, and sampled alarms
+  matched closed formulas.
+- Closed standard streams, an empty environment, a link to the program, UTF-16, and machines named
+  `crash`, `-` or `--help`.
+- A day of 100 machines as an interleaved log, and with every heartbeat twice; 22 million heartbeats
+  of one machine; 7 million alarms; and a 4.4 GB trace of mostly comments. None took over 14 s or
+  4.5 GB.
+
+### For the owner to decide
+These are also seen, and could hurt a user, though an owner could fairly want them. Points 1 to 8
+are still open.
+
+9. **A machine may go on beating long after its crash, with no warning,** since NOTES.md takes those
+   heartbeats as already on their way. In the default practice trace, write `crash m5 351` for
+   `crash m5 351360`, as if in seconds. `fixed:3000` is still marked best, and its mean delay goes
+   from 2696.0 to 90448.3. A crash before the machine's first heartbeat is accepted too.
+10. **A restart under the same name gets misleading advice.** README.md asks for a new name, but
+    nothing checks that. With `interval 100`, `end 1000`, `beat a 0 100 200 700 800 900 1000` and
+    `crash a 250`, `fixed:150` raises an alarm at 350. `compare` says that it missed the crash, and
+    "Try a longer trace".
+11. **`tune` can answer for other allowances than were meant.** `--allow 1,000` is the list 0 and 1,
+    though reports write counts with such commas, and `--window 2,500` is 2 and 500. A repeated
+    option keeps only its last value, so `--allow 0 --allow 10` drops 0, and `--check A --check B`
+    never opens A.
+12. **Two slips in a `beat` line read as other valid lines,** as in point 4. With `interval 1000` and
+    `end 3000`, `beat a 0 1 000 2 000 3 000` is ticks 0 to 3, even with no-break spaces, and
+    `fixed:1500` raises a false alarm at 1503. With the name left out, `beat 0 100 200 300` is a
+    machine named `0`.
+13. **A lone CR doesn't end a comment, so mixed line endings can lose a line.** For
+    `interval 100\nend 1000\nbeat a 0 100 200 # x\rcrash a 250\n`, `alarms` with `fixed:200` exits
+    with 0 and calls the alarm at 400 false. A file with CR endings throughout is refused.
+14. **No report shows that `auto` measured a pause,** which README.md and the help warn of. Take
+    `interval 100`, `end 30000`, heartbeats every 100 ticks from 0 to 500 and from 1500 to 20000, and
+    a crash at 20050. `normal:8` has a delay of 79, and of 2576 with `auto`.
+15. **A wide sweep with `tune` is slow, and prints nothing until it's done.** On a day of 100
+    machines, the allowances 0 to 100 take 43 s, where one takes about 2 s. On the default practice
+    trace, 21 allowances by 99 windows take 22 s.
