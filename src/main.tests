@@ -593,3 +593,34 @@ test "each command offers auto in its help, and refuses any other word" with sce
     }
   })
 }
+
+const heard_too_late = "this machine is heard more than 10 intervals after its crash."
+  + " Check the crash's tick, or give a restarted machine a new name"
+
+test "each command refuses a machine that's heard over ten intervals after its crash"
+    with scenarios {
+  command = each("compare - fixed:150", "tune -", "alarms - fixed:150", "watch - a fixed:150")
+  input = "end 2000\nbeat a 0 100 200 1251\ncrash a 250\ninterval 100\n"
+  with_tool(() => {
+    expect run_command(command, input: input) == refused(1, "line 3: {heard_too_late}")
+  })
+}
+
+test "a check trace is held to ten of its own intervals" with scenarios {
+  input = "interval 10\nend 200\nbeat db 0 10 20 170 180 190 200\ncrash db 25\n"
+  with_tool(() => {
+    expect run_command("tune pause.trace --check -", input: input)
+      == refused(1, "check trace: line 4: {heard_too_late}")
+  })
+}
+
+test "a heartbeat exactly ten intervals after the crash is scored" with scenarios {
+  input = "end 2000\nbeat a 0 100 200 1250\ncrash a 250\ninterval 100\n"
+  with_tool(() => {
+    expect run_command("alarms - fixed:150", input: input) == printed("""
+      machine  last heard  alarm  cleared  verdict
+      a               200    350     1250  true, but cleared by a delayed heartbeat
+      a              1250   1400        -  detected the crash at 250, with a delay of 1150
+      """)
+  })
+}
