@@ -1,12 +1,12 @@
 import ./detector { Setting }
-import ./trace { Machine, Period, Tick }
+import ./trace { Period, Tick }
 
 const any_setting = Setting { model: :fixed, threshold: 1.0 }
 
 // Returns the cells of a score's row, for a machine that was healthy for this long.
 fn row(score: Score, healthy_ticks: Period) -> List<Text> {
-  machine = Machine { name: "a", beats: [0], crash: healthy_ticks }
-  report = render(Trace { interval: 1, end: healthy_ticks, machines: [machine] }, [score], 0)
+  sample = trace.parse("interval 1\nend {healthy_ticks}\nbeat a 0\ncrash a {healthy_ticks}")
+  report = render(sample, [score], 0)
   report.lines()[4].words().map(word => Text(word))
 }
 

@@ -1,7 +1,6 @@
 import random
 import ./judge { Score }
 import ./normal_tail { NormalTail, Surprise }
-import ./trace { Machine, Tick }
 
 fn found(model: Model, text: Str, allowance: Allowance) -> Text {
   sample = trace.parse(text) catch _ { panic("not a trace") }
@@ -51,15 +50,17 @@ type FewAlarms = Int where 0 <= it <= 5
 data Sketch { first: EarlyTick, others: [EarlyTick?; 4], crash: EarlyTick? }
 
 fn sketched(sketches: [Sketch]) -> Trace {
-  machines = sketches.map(sketch => {
-    var beats: List<Tick> = sketch.others.filter_map(tick => tick.map(each => Tick(each)))
-    beats.push(sketch.first)
-    beats.sort()
-    beats.dedup()
-    Machine { name: "a", beats, crash: sketch.crash.map(tick => Tick(tick)) }
-  })
+  var text = "interval 8\nend 34\n"
+  for at, sketch in sketches {
+    text.add("beat m{at} {sketch.first}\n")
+    for other in sketch.others {
+      if other is some(tick) { text.add("beat m{at} {tick}\n") }
+    }
 
-  Trace { interval: 8, end: 34, machines }
+    if sketch.crash is some(tick) { text.add("crash m{at} {tick}\n") }
+  }
+
+  trace.parse(text)
 }
 
 // A slow model of the search. It keeps the detectors that it has made, since a normal one takes

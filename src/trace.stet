@@ -14,11 +14,17 @@ pub type Beats = List<Tick> where it.size > 0, every i in 1..it.size { it[i - 1]
 // A machine is down from the tick of its crash onward.
 pub data Machine { name: Text, beats: Beats, crash: Tick? }
 
-pub data Trace {
-  interval: Period,  // How often the machines are meant to send a heartbeat.
-  end: Tick,         // The last tick that was observed.
-  machines: List<Machine>,
+pub type Trace {
+  pub readonly interval: Period,  // How often the machines are meant to send a heartbeat.
+  pub readonly end: Tick,         // The last tick that was observed.
+  pub readonly machines: List<Machine>,
 }
+  // No machine is heard more than ten intervals after its crash.
+  claim every machine in @machines {
+    if machine.crash is some(crash) {
+      every beat in machine.beats { beat <= crash + 10 * @interval }
+    }
+  }
 
 pub fn Trace.crashes(self) -> Int { @machines.count(machine => machine.crash is not none) }
 
