@@ -23,13 +23,15 @@
 8. The check trace never changes which settings are found, or which is called best.
 9. One machine's heartbeats never change another machine's minimum deviation.
 10. `--min-deviation auto` changes no fixed or exponential setting's numbers.
+11. No trace is scored in which a machine is heard more than ten intervals after its crash.
 
 ## Other rules
 ### Traces
 - `interval` and `end` are each required once. Lines may come in any order, and `#` starts a comment.
 - Any Unicode space separates words, including a no-break space.
 - Names match by their bytes, so two that only look alike are two machines.
-- A machine crashes at most once. A heartbeat that arrives after its crash was already on its way.
+- A heartbeat that's too long after its crash is reported only if that trace has no other mistake.
+  The message gives the earliest crash line that's at fault.
 - A tick is from 0 to 4,000,000,000,000,000, so that floating point holds it exactly.
 - Heartbeats are sorted, and two from one machine on the same tick count as one.
 - A heartbeat or a crash after the end is refused. So is a crash of a machine with no heartbeats,

@@ -46,7 +46,9 @@ beat db 50 150 250 350 450
 crash db 480
 ```
 
-A machine crashes only once, so one that's restarted needs a new name.
+A machine crashes only once, so one that's restarted needs a new name. A heartbeat may arrive up to
+ten intervals after its machine's crash, since it could have been on its way. A trace with a later
+one is refused.
 
 `alarms` lists one setting's alarms, and `watch` shows suspicion of one machine as it rises.
 
@@ -157,6 +159,8 @@ trace, since it's only measured once.
 ### Proved
 These hold for any trace and setting, whenever the program gives an answer. They assume that the C
 code gives an input the same answer each time, and not that its answers are right or in order.
+- **No heartbeats long after a crash.** No trace is scored in which a machine is heard more than ten
+  intervals after its crash. That exactly ten is accepted, and which line is named, are only tested.
 - **No future.** Suspicion at a tick comes from the heartbeats up to that tick alone, both for the
   alarms and for each reading that `watch` takes. If two machines' heartbeats have been the same so
   far, so have their alarms.

@@ -4,6 +4,9 @@ import unicode
 // Up to here, an F64 holds every tick exactly. It leaves room for Unix time in microseconds.
 pub const max_tick = 4_000_000_000_000_000
 
+// A heartbeat that arrives more than this many intervals after a crash wasn't just delayed.
+pub const max_intervals_late = 10
+
 // A time, or the length of a silence, in the trace's own unit.
 pub type Tick = Int where 0 <= it <= max_tick, "must be from 0 to 4,000,000,000,000,000"
 pub type Period = Int where 1 <= it <= max_tick, "must be from 1 to 4,000,000,000,000,000"
@@ -40,6 +43,7 @@ pub type Problem =
   | second_crash
   | never_heard
   | no_heartbeats
+  | heard_too_late
 
 pub fn Problem.message(self) -> Text {
   match self {
@@ -54,6 +58,9 @@ pub fn Problem.message(self) -> Text {
     :second_crash => "this machine has already crashed"
     :never_heard => "this machine has no heartbeats, so no detector would watch it"
     :no_heartbeats => "the trace has no heartbeats"
+    :heard_too_late =>
+      "this machine is heard more than {max_intervals_late} intervals after its crash."
+        + " Check the crash's tick, or give a restarted machine a new name"
   }
 }
 
@@ -137,6 +144,13 @@ fn Draft.finish(self) -> Trace {
   }
 
   if @beats.is_empty() { fail InvalidTrace { line: none, problem: :no_heartbeats } }
+
+  // The crashes are in the order of their lines.
+  for name, crash in @crashes {
+    if @beats[name].any(beat => beat - crash.tick > max_intervals_late * interval) {
+      fail InvalidTrace { line: crash.line, problem: :heard_too_late }
+    }
+  }
 
   var machines = List<Machine>()
   for name, arrivals in @beats {

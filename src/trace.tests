@@ -76,3 +76,38 @@ test "a trace that lacks a part is refused" {
   expect_problem("interval 10\nbeat a 1", none, :missing("end TICK"))
   expect_problem(header, none, :no_heartbeats)
 }
+
+type Interval = Int where 1 <= it <= max_tick / 20
+
+// A machine that's last heard within a few ticks of ten intervals after its crash.
+type Margin = Int where -2 <= it <= 1
+data Straggler { crash: u8, past_limit: Margin }
+
+test "the earliest crash line with a heartbeat over ten intervals later is refused, if any" (
+  interval: Interval,
+  stragglers: [Straggler; 3],
+) {
+  // The heartbeats list the machines in the opposite order from the crashes.
+  var crashes = "", beats = ""
+  for at, each in stragglers {
+    crashes.add("crash m{at} {each.crash}\n")
+    beats.insert(0, "beat m{at} 1 {10 * interval + each.crash + each.past_limit} 0\n")
+  }
+
+  text = "{crashes}{beats}interval {interval}\nend {max_tick}"
+  if stragglers.find_where(each => each.past_limit > 0) is some(at) {
+    expect_problem(text, at + 1, :heard_too_late)
+  } else {
+    expect parse(text).crashes() == 3
+  }
+}
+
+test "any other mistake is reported before a heartbeat that's too late" {
+  late = "beat a 50\ncrash a 0\ninterval 1\n"
+  expect_problem("{late}end 50", 2, :heard_too_late)
+  expect_problem(late, none, :missing("end TICK"))
+  expect_problem("{late}end 50\nping", 5, :bad_line)
+  expect_problem("{late}end 50\nbeat b 51", 5, :after_end)
+  expect_problem("{late}end 50\ncrash a 50", 5, :second_crash)
+  expect_problem("{late}end 50\ncrash b 5", 5, :never_heard)
+}

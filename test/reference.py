@@ -331,7 +331,7 @@ def generated_trace(seed, interval):
                           "--duration", 200 * interval, "--pauses", 4, "--loss", 2))
 
 
-def awkward_trace(seed, most_gaps=12):
+def drawn_trace(seed, most_gaps=12):
     """Has what `generate` never makes: very long silences, crashes at any time, and no order."""
     rng = random.Random(seed)
     interval = rng.choice([1, 3, 10, 1000, 10**6])
@@ -353,6 +353,37 @@ def awkward_trace(seed, most_gaps=12):
     lines += [f"interval {interval}", f"end {end}"]
     rng.shuffle(lines)
     return read_trace("\n".join(lines))
+
+
+def early_crashes(trace):
+    """Yields each crash that's more than ten intervals before its machine's last heartbeat, as its
+    line's index and a line that puts it exactly ten before."""
+    for at, words in enumerate(map(str.split, trace.text.splitlines())):
+        if words[0] == "crash":
+            earliest = trace.beats[words[1]][-1] - 10 * trace.interval
+            if int(words[2]) < earliest:
+                yield at, f"crash {words[1]} {earliest}"
+
+
+def awkward_trace(seed, most_gaps=12):
+    """Returns a drawn trace, with each crash that would be refused moved just far enough."""
+    drawn = drawn_trace(seed, most_gaps)
+    lines = drawn.text.splitlines()
+    for at, mended in early_crashes(drawn):
+        lines[at] = mended
+    return read_trace("\n".join(lines))
+
+
+def check_refusal(trace):
+    at_fault = [at + 1 for at, _ in early_crashes(trace)]
+    try:
+        replay("compare", "-", "fixed:3", trace=trace)
+    except subprocess.CalledProcessError as refusal:
+        assert at_fault and (refusal.returncode, refusal.stdout) == (1, ""), trace.text
+        assert f"line {at_fault[0]}: this machine is heard more" in refusal.stderr, trace.text
+        reached.add("refused")
+    else:
+        assert not at_fault, trace.text
 
 
 ORDINARY = ["normal:0.2:5", "normal:3:20", "normal:250:4", "exponential:0.7:6"]
@@ -388,6 +419,7 @@ for trace in [*generated, *map(awkward_trace, range(40)), with_auto(generated[1]
     check_watch(trace, settings, name, max(beats[-1] - 2, beats[0]), min(beats[-1] + 4, trace.end))
 
 for seed in range(40):
+    check_refusal(drawn_trace(seed))
     check_tune(awkward_trace(seed), awkward_trace(seed + 1))
 
 for first, second in zip(measured, measured[1:]):
@@ -396,5 +428,5 @@ for first, second in zip(measured, measured[1:]):
 for exponent in [*range(20, 300, 20), *range(300, 326)]:
     check_tiny_threshold(f"1e-{exponent}")
 
-missing = set(SETTINGS + VERDICTS + OUTCOMES + TUNINGS) - reached
+missing = set(SETTINGS + VERDICTS + OUTCOMES + TUNINGS + ["refused"]) - reached
 assert not missing, missing
