@@ -624,3 +624,22 @@ test "a heartbeat exactly ten intervals after the crash is scored" with scenario
       """)
   })
 }
+
+test "a practice trace gives its end last, so one that's cut short is refused" with scenarios {
+  options = "--machines 2 --crashes 0 --jitter 0 --pauses 0 --interval 100 --duration 350"
+  with_tool(() => {
+    cut_short = run_command("generate").stdout.lines()[..390].join("\n")
+    expect run_command("compare - fixed:3000", input: cut_short)
+      == refused(1, "the trace needs a line that says: end TICK")
+    expect run_command("generate {options}") == printed("""
+      # A practice trace, from seed 1. Higher-numbered machines are noisier.
+      interval 100
+
+      beat m1 0 100 200 300
+
+      beat m2 0 100 200 300
+
+      end 350
+      """)
+  })
+}
