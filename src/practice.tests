@@ -1,10 +1,12 @@
-import ./trace { Trace, max_tick }
+import ./trace { InvalidTrace, Trace, max_tick }
 
-fn generated(recipe: Recipe) -> Trace {
+fn written(recipe: Recipe) -> List<u8> {
   var text = List<u8>()
   write(recipe, bytes => text.extend(bytes))
-  trace.parse(text)
+  text
 }
+
+fn generated(recipe: Recipe) -> Trace { trace.parse(written(recipe)) }
 
 type Few = Int where 1 <= it <= 5
 type Short = Int where 1 <= it <= 300
@@ -22,6 +24,23 @@ test "any recipe gives a valid trace, with the machines and crashes that it asks
   made = generated(Recipe { seed, machines, crashes, duration, interval, jitter, pauses, loss })
   expect made.interval == interval and made.end == duration and made.machines.size == machines
   expect made.machines.count(machine => machine.crash is not none) == crashes
+}
+
+test "a practice trace is accepted whole, and refused if it has lost any of its last lines" (
+  seed: Int,
+  machines: Few,
+  duration: Short,
+  interval: Short,
+  odds: (Percent, Percent, Percent),
+) {
+  (jitter, pauses, loss) = odds
+  text = written(Recipe { seed, machines, crashes: none, duration, interval, jitter, pauses, loss })
+  expect trace.parse(text) succeeds
+  for at, byte in text[..text.size - 1] {
+    if byte == '\n' {
+      expect trace.parse(text[..at + 1]) fails InvalidTrace { line: none, .. }
+    }
+  }
 }
 
 test "the largest times give a valid trace" (seed: Int) {
