@@ -24,6 +24,7 @@
 9. One machine's heartbeats never change another machine's minimum deviation.
 10. `--min-deviation auto` changes no fixed or exponential setting's numbers.
 11. No trace is scored in which a machine is heard more than ten intervals after its crash.
+12. Every whole practice trace is accepted, and none that has lost its last line.
 
 ## Other rules
 ### Traces

@@ -50,6 +50,9 @@ A machine crashes only once, so one that's restarted needs a new name. A heartbe
 ten intervals after its machine's crash, since it could have been on its way. A trace with a later
 one is refused.
 
+`end` may come anywhere, but the loss of a trace's last lines is only noticed when `end` comes last.
+`generate` puts it there, so a practice trace that has lost them is refused for having no `end`.
+
 `alarms` lists one setting's alarms, and `watch` shows suspicion of one machine as it rises.
 
 ```

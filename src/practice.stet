@@ -34,7 +34,7 @@ const beats_per_line = 10
 // Passes the trace to `add` a line at a time, so that a long one needn't fit in memory.
 pub fn write<E>(recipe: Recipe, add: fn([u8]) fails E) {
   add("# A practice trace, from seed {recipe.seed}. Higher-numbered machines are noisier.\n")
-  add("interval {recipe.interval}\nend {recipe.duration}\n")
+  add("interval {recipe.interval}\n")
 
   var rng = random.new(recipe.seed)
   var crashes_left = recipe.crashes else recipe.machines.ceil_div(2)
@@ -56,6 +56,9 @@ pub fn write<E>(recipe: Recipe, add: fn([u8]) fails E) {
     write_beats(recipe, name, edit sender, edit rng, add)
     if crash is some(tick) { add("crash {name} {tick}\n") }
   }
+
+  // This comes last, so that a trace that's cut short is refused.
+  add("\nend {recipe.duration}\n")
 }
 
 fn write_beats<E>(
