@@ -91,4 +91,5 @@
 - Every machine is heard at tick 0. Half of them crash by default, rounded up, each between 50% and
   90% of the way through. Those limits are rounded outward to whole ticks.
 - Jitter grows evenly from the first machine to the last, and heartbeats never overtake each other.
+  None is delayed by more than ten intervals.
 - A pause lasts up to two intervals, and puts off all of that machine's later heartbeats.

@@ -1,7 +1,7 @@
 // Makes up a practice trace. The same recipe always gives the same trace.
 import cli
 import random { Rng }
-import ./trace { Period, Tick }
+import ./trace { Period, Tick, max_intervals_late }
 
 type Percent = F64 where 0.0 <= it <= 100.0, "must be from 0 to 100"
 type MachineCount = Int where it >= 1, "must be at least 1"
@@ -94,6 +94,13 @@ fn Sender.new(recipe: Recipe, noise: F64, crash: Tick?) -> Sender {
 
 // Returns none once the machine has crashed, or the trace has ended.
 fn Sender.next_arrival(edit self, recipe: Recipe, edit rng: Rng) -> Tick? {
+  proved require @arrived <= @sent + max_intervals_late * recipe.interval
+
+  // A heartbeat is sent before any crash, and is never so late that its trace would be refused.
+  claim if result is some(tick) {
+    tick == @arrived and @sent < @stops_at and tick <= @sent + max_intervals_late * recipe.interval
+  }
+
   loop {
     @sent += recipe.interval
     if rng.chance(recipe.pauses / 100.0) { @sent += rng.between(1, 2 * recipe.interval) }
@@ -102,8 +109,9 @@ fn Sender.next_arrival(edit self, recipe: Recipe, edit rng: Rng) -> Tick? {
 
     delay = (rng.normal().abs() * @spread).round().to_int() else panic("a delay is a few intervals")
 
-    // A heartbeat waits behind the one before it.
-    @arrived = max(@sent + delay, @arrived + 1)
+    // A normal draw has no bound, so it's cut off at the longest delay that a trace may have. A
+    // heartbeat also waits behind the one before it.
+    @arrived = max(@sent + min(delay, max_intervals_late * recipe.interval), @arrived + 1)
     return if @arrived <= recipe.duration { @arrived } else { none }
   }
 }

@@ -49,6 +49,11 @@ test "the largest times give a valid trace" (seed: Int) {
   expect generated(recipe).end == max_tick
 }
 
+test "heartbeats that queue up behind a late one still give a valid trace" {
+  recipe = Recipe { machines: 2000, crashes: 2000, duration: 40, interval: 1, jitter: 100.0 }
+  expect generated(recipe).crashes() == 2000
+}
+
 const calm = Recipe {
   machines: 1,
   crashes: 0,
