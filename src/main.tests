@@ -643,3 +643,16 @@ test "a practice trace gives its end last, so one that's cut short is refused" w
       """)
   })
 }
+
+test "tune refuses options that it would misread" with scenarios {
+  (options, named) = each(
+    ("--allow 1,000", "--allow"),
+    ("--window 2,050", "--window"),
+    ("--allow 0 --allow 10", "--allow"),
+    ("--check missing --check in", "--check"),
+  )
+  with_tool(() => {
+    run = run_command("tune - {options}", input: pause)
+    expect run.exit_code == 2 and run.stdout == "" and run.stderr.contains(named)
+  })
+}
