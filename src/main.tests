@@ -656,3 +656,20 @@ test "tune refuses options that it would misread" with scenarios {
     expect run.exit_code == 2 and run.stdout == "" and run.stderr.contains(named)
   })
 }
+
+test "every option that a command's help lists is refused if it's given twice" with scenarios {
+  command = each("generate", "compare in", "tune in", "alarms in fixed:1", "watch in db fixed:1")
+  with_tool(() => {
+    options = run_command("{command} --help").stdout
+      .lines()
+      .filter(line => line.starts_with("  --"))
+      .map(line => Text(line.trim().cut(' ').0))
+    expect options.size > 0
+    for option in options {
+      for again in ["{option} 5", "{option}=6"] {
+        expect run_command("{command} {option} 5 {again}")
+          == refused(2, "{option} was given twice (see --help)")
+      }
+    }
+  })
+}

@@ -8,3 +8,11 @@ test "a list with an empty or unfit item is refused" {
   expect Allowances.read(text) is none and Windows.read(text) is none
   expect Windows.read(each("0", "1", "5,1")) is none
 }
+
+test "an item is read as it's written, unless it has a leading zero" (number: Allowance) {
+  (before, after) = each(("", ""), ("7,", ""), ("", ",7"), ("7,+", ",7"))
+  expect Allowances.read("{before}{number}{after}") is some(list) and list.items.has(number)
+
+  padded = "{before}{each("0", "00")}{number}{after}"
+  expect Allowances.read(padded) is none and Windows.read(padded) is none
+}
