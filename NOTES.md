@@ -69,7 +69,8 @@
 
 ### Tuning
 - Allowances default to 0, and windows to 100. Each list is sorted, and repeats count once. An empty
-  item, a negative allowance or a window below 2 is a wrong argument.
+  item, a negative allowance or a window below 2 is a wrong argument. So is a leading zero, even
+  after a sign, as in `+05`.
 - Each allowance has a row for fixed, then exponential at each window, then normal at each window.
 - The candidates are every whole number from 1 for fixed, and every multiple of 0.001 from 0.001 to
   1,000,000 for the others.

@@ -79,6 +79,9 @@ A ! marks suspicion that has reached its threshold.
 fixed, and a multiple of 0.001 up to 1,000,000 for the others. `--window 10,100` tries more windows,
 and `--check` scores the settings that were found on a second trace.
 
+In `--allow` and `--window`, a comma always separates items, so `2,500` is 2 and 500. An item with a
+leading zero is refused, as in `1,000`.
+
 ```
 $ suspicion generate > monday.trace
 $ suspicion generate --seed 2 > tuesday.trace
@@ -114,7 +117,7 @@ needs a higher threshold than the tuned one, and pays for that in delay.
 
 Each command has `--help`. It exits with 1 for a mistake in a trace, 2 for a wrong argument or a
 file that can't be read, and 3 if its report or trace couldn't be written. A closed pipe ends it
-quietly with 141.
+quietly with 141. An option that takes a value is a wrong argument if it's given twice.
 
 ## The detectors
 A detector raises an alarm when its suspicion reaches the threshold, and clears it at the next

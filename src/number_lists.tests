@@ -1,6 +1,7 @@
 test "a list is sorted by value, and a repeat counts once" {
   expect Allowances.read("10,0,9,10") == Allowances { items: [0, 9, 10] }
   expect Windows.read("100,2,100") == Windows { items: [2, 100] }
+  expect Windows.read("2,500") == Windows { items: [2, 500] }
 }
 
 test "a list with an empty or unfit item is refused" {
