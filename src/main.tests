@@ -673,3 +673,16 @@ test "every option that a command's help lists is refused if it's given twice" w
     }
   })
 }
+
+test "a lone CR ends a comment, and counts as one line ending" with scenarios {
+  commented = "interval 100\nend 1000\nbeat a 0 100 200 # x\rcrash a 250\n"
+  mistaken = "interval 100\r\nend 1000\r# note\n\rbeat a 0 100\r\ncrash a soon\n"
+  with_tool(() => {
+    expect run_command("alarms - fixed:200", input: commented) == printed("""
+      machine  last heard  alarm  cleared  verdict
+      a               200    400        -  detected the crash at 250, with a delay of 150
+      """)
+    expect run_command("alarms - fixed:200", input: mistaken)
+      == refused(1, "line 6: a tick must be a whole number from 0 to 4,000,000,000,000,000")
+  })
+}
