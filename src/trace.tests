@@ -111,3 +111,48 @@ test "any other mistake is reported before a heartbeat that's too late" {
   expect_problem("{late}end 50\ncrash a 50", 5, :second_crash)
   expect_problem("{late}end 50\ncrash b 5", 5, :never_heard)
 }
+
+table Ending | text: Str {
+  lf         | "\n"
+  cr_lf      | "\r\n"
+  cr         | "\r"
+}
+
+table Line       | text: Str {
+  blank          | ""
+  comment        | "# note"
+  beat           | "beat a 10"
+  commented_beat | "beat b 20 # note"
+  crash          | "crash a 30"
+  early_crash    | "crash b 0"
+  mistake        | "crash a soon"
+}
+
+type Outcome = accepted(Trace) | refused(InvalidTrace)
+
+fn outcome(text: Str) -> Outcome {
+  :accepted(parse(text) catch e { return :refused(e) })
+}
+
+test "the choice of line endings changes neither the trace nor the line of a mistake" (
+  lines: List<(Ending, Line)>,
+  last: Ending?,
+) {
+  start = "interval 1\nend 100\nbeat a 0"
+  var plain: Text = start, mixed: Text = start
+  for (ending, line) in lines {
+    plain.add("\n{line.text}")
+
+    // With nothing between them, a CR and an LF would be one ending.
+    if mixed.ends_with("\r") and ending is :lf { mixed.add(" ") }
+    mixed.add("{ending.text}{line.text}")
+  }
+
+  if last is some(ending) { mixed.add(ending.text) }
+  expect outcome(mixed) == outcome(plain)
+}
+
+test "nothing else ends a line" {
+  other = each("\u{0}", "\u{b}", "\u{c}", "\u{1e}", "\u{85}", "\u{2028}", "\u{2029}")
+  expect_problem("{header}# note{other}end 5\nping", 4, :bad_line)
+}
