@@ -25,10 +25,12 @@
 10. `--min-deviation auto` changes no fixed or exponential setting's numbers.
 11. No trace is scored in which a machine is heard more than ten intervals after its crash.
 12. Every whole practice trace is accepted, and none that has lost its last line.
+13. The choice of line endings never changes an answer, or the line that a message names.
 
 ## Other rules
 ### Traces
 - `interval` and `end` are each required once. Lines may come in any order, and `#` starts a comment.
+- A line ends at LF, at CR LF or at a lone CR, in any mix, and at nothing else.
 - Any Unicode space separates words, including a no-break space.
 - Names match by their bytes, so two that only look alike are two machines.
 - A heartbeat that's too long after its crash is reported only if that trace has no other mistake.

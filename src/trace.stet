@@ -82,9 +82,13 @@ type Draft {
 pub fn parse(input: [u8]) -> Trace {
   byte_order_mark: [u8; 3] = [0xef, 0xbb, 0xbf]
   var draft = Draft {}, line = 0
-  for bytes in (input.strip_prefix(byte_order_mark) else input).split('\n') {
-    line += 1
-    draft.add_line(bytes, line) catch problem { fail InvalidTrace { line, problem } }
+
+  // A line ends at LF, at CR LF or at a lone CR.
+  for part in (input.strip_prefix(byte_order_mark) else input).split('\n') {
+    for bytes in (part.strip_suffix("\r") else part).split('\r') {
+      line += 1
+      draft.add_line(bytes, line) catch problem { fail InvalidTrace { line, problem } }
+    }
   }
 
   draft.finish()
