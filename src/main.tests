@@ -686,3 +686,9 @@ test "a lone CR ends a comment, and counts as one line ending" with scenarios {
       == refused(1, "line 6: a tick must be a whole number from 0 to 4,000,000,000,000,000")
   })
 }
+
+test "tune's help says that the check trace can be standard input" with scenarios {
+  with_tool(() => {
+    expect run_command("tune --help").stdout.contains("hold on it (- for standard input)\n")
+  })
+}

@@ -36,3 +36,4 @@ expect_exit 0 "$PROGRAM" --help
 expect_text out usage
 expect_exit 0 "$PROGRAM" tune --help
 expect_text out '--check TRACE'
+expect_exit 3 sh -c '"$PROGRAM" --help > /dev/full'
