@@ -692,3 +692,12 @@ test "tune's help says that the check trace can be standard input" with scenario
     expect run_command("tune --help").stdout.contains("hold on it (- for standard input)\n")
   })
 }
+
+test "no command's help offers standard output for a trace" with scenarios {
+  command = each("", "generate", "compare", "tune", "alarms", "watch")
+  with_tool(() => {
+    run = run_command("{command} --help")
+    expect run.exit_code == 0 and run.stdout.starts_with("usage: suspicion {command}")
+    expect not run.stdout.contains("output")
+  })
+}

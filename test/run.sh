@@ -36,4 +36,11 @@ expect_exit 0 "$PROGRAM" --help
 expect_text out usage
 expect_exit 0 "$PROGRAM" tune --help
 expect_text out '--check TRACE'
-expect_exit 3 sh -c '"$PROGRAM" --help > /dev/full'
+
+# Help that can't be written fails as a report does, however it's asked for.
+for command in '' generate compare tune alarms watch; do
+  for arguments in "$command --help" "$command -h" "help $command"; do
+    expect_exit 3 sh -c '"$PROGRAM" $0 > /dev/full' "$arguments"
+    expect_text err 'the output is incomplete: "standard output": the disk is full'
+  done
+done
