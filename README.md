@@ -116,8 +116,8 @@ kind and length is about as likely as not to have a longer one. So a setting tha
 needs a higher threshold than the tuned one, and pays for that in delay.
 
 Each command has `--help`. It exits with 1 for a mistake in a trace, 2 for a wrong argument or a
-file that can't be read, and 3 if its report or trace couldn't be written. A closed pipe ends it
-quietly with 141. An option that takes a value is a wrong argument if it's given twice.
+file that can't be read, and 3 if its report, trace or help couldn't be written. A closed pipe ends
+it quietly with 141. An option that takes a value is a wrong argument if it's given twice.
 
 ## The detectors
 A detector raises an alarm when its suspicion reaches the threshold, and clears it at the next

@@ -130,6 +130,13 @@ fn print_with(write: fn(fn([u8]) fails io.Error) fails io.Error) {
 
 fn print(text: Str) { print_with(add => add(text)) }
 
+fn print_help(lines: [LogLine]) {
+  help = lines.map(line => "{line}\n").join("")
+
+  // std/cli says this of any option that's a FileOrDash, but a trace is only read.
+  print(help.replace("- for standard input or output", "- for standard input"))
+}
+
 fn compare(trace: Trace, chosen: List<Setting>, options: Compare) {
   // What's compared is each setting's own score on this trace, against the user's allowance.
   claim before judge.score(_, scored) { identical(scored, trace) }
@@ -266,15 +273,21 @@ fn report_error(exit_code: u8, message: Str) -> u8 {
   io.report(exit_code, "suspicion: {system.unquoted_line(message)}")
 }
 
+fn report_failure(failure: Failure) -> u8 {
+  match failure {
+    :bad_trace(message) => report_error(1, message)
+    :bad_argument(message) | :read_failed(message) => report_error(2, message)
+    :write_failed(message) => report_error(3, message)
+  }
+}
+
 fn main() -> u8 {
-  command = cli.read<Command>("suspicion", reject_repeats: true) catch e { return cli.report(e) }
-  run(command) catch failure {
-    return match failure {
-      :bad_trace(message) => report_error(1, message)
-      :bad_argument(message) | :read_failed(message) => report_error(2, message)
-      :write_failed(message) => report_error(3, message)
-    }
+  command = cli.read<Command>("suspicion", reject_repeats: true, prints_help: false) catch e {
+    if e.reason is not :help { return cli.report(e) }
+    print_help(e.help) catch failure { return report_failure(failure) }
+    return 0
   }
 
+  run(command) catch failure { return report_failure(failure) }
   0
 }
