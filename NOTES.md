@@ -1,9 +1,8 @@
 # Notes
 ## Open questions about the spec
-- **Which minimum deviation does `auto` use before a machine's eleventh heartbeat?** The ticket says
-  that the machine "is replayed with" the number from its first ten gaps. To use it from the start,
-  a detector would have to see future heartbeats, which SPEC.md and rule 1 forbid. So the usual
-  default applies until the eleventh heartbeat arrives, and the measured number from that tick on.
+- **Does a heartbeat that's too long after its crash also give way to mistakes outside its trace?**
+  For now it only gives way to that trace's own. So it's reported before anything that's wrong with
+  `tune`'s check trace, or with the machine or span that `watch` is asked for.
 
 ## Rules that must always hold
 1. A detector never sees future heartbeats or the true crash times. Only the choice among settings,

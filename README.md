@@ -202,7 +202,7 @@ code gives an input the same answer each time, and not that its answers are righ
   detector really keeps to this minimum is only tested.
 
 ### Where the proofs stop
-They start at a trace that's been read, and end before the tables and their marks are printed.
+They start once a trace's lines have been read, and end before the tables and their marks are printed.
 "Suspicion" is the floating-point number that the program works out. The proofs use the program's own
 formulas for it, so they'd still hold if a mean, a deviation or either formula for phi were wrong.
 
@@ -230,5 +230,7 @@ a panic.
   reference works out both tables without a binary search.
 - **Printed suspicion never falls,** and is never overstated. That's tried on drawn values, and
   float by float where a digit turns or the form changes to an exponent.
+- **Practice traces** are accepted whole, and refused once they've lost their last line.
+- **Line endings.** Any mix of LF, CR LF and CR gives the same trace, or the same line in a message.
 - Reading traces, settings, lists and `--min-deviation`, the default settings, generating traces,
-  the chart's bars and the exit codes.
+  the chart's bars, repeated options, the help and the exit codes.
