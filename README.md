@@ -52,6 +52,7 @@ one is refused.
 
 `end` may come anywhere, but the loss of a trace's last lines is only noticed when `end` comes last.
 `generate` puts it there, so a practice trace that has lost them is refused for having no `end`.
+A cut inside `end`'s own number is only noticed if it leaves a heartbeat or a crash after the end.
 
 `alarms` lists one setting's alarms, and `watch` shows suspicion of one machine as it rises.
 
