@@ -1,28 +1,6 @@
 // These tests run the real main on a simulated machine.
-import server/scenarios { CommandResult, run_command, start_command }
-
-const sample = """
-  interval 100
-  end 2000
-  beat web 0 100 200 300 520 600 700 800 900 1000 1100 1200 1300 1400 1500 1600 1700 1800 1900 2000
-  beat db 50 150 250 350 450
-  crash db 480
-  """
-
-const pause = """
-  interval 100
-  end 1000
-  beat web 0 100 200 300 520 600 700 800 900 1000
-  beat db 50 150 250 350 450
-  crash db 480
-  """
-
-// Runs a test's commands on a machine that starts with these files.
-fn with_tool(scene: fn()) {
-  scenarios.run(main, autostart: false, files: [("in", sample), ("pause.trace", pause)], scene)
-}
-
-fn printed(lines: Str) -> CommandResult { CommandResult { stdout: "{lines}\n" } }
+import server/scenarios { run_command, start_command }
+import ./commands/helpers { heard_too_late, last_line, mixed, pause, printed, refused, with_tool }
 
 test "alarms gives each alarm's verdict" with scenarios {
   input = """
@@ -83,12 +61,6 @@ test "compare shows the trade, and names the best setting" with scenarios {
         Best tested: exponential:1, with 0 false alarms and a mean delay of 201.0 ticks.
         """)
   })
-}
-
-fn last_line(arguments: Str, input: Str = "") -> Text {
-  run = run_command(arguments, input: input)
-  expect run.exit_code == 0
-  run.stdout.lines().last() else panic("nothing was printed")
 }
 
 test "compare goes by the allowance, and has settings of its own" with scenarios {
@@ -186,10 +158,6 @@ test "watch's first mark is on the tick of the alarm" with scenarios {
     shown = run_command("watch in db {setting} --from {alarm - 1} --to {alarm}").stdout.lines()
     expect not shown[1].ends_with("!") and shown[2].ends_with("!")
   })
-}
-
-fn refused(exit_code: u8, message: Str) -> CommandResult {
-  CommandResult { exit_code, stderr: "suspicion: {message}\n" }
 }
 
 test "a bad trace exits with 1, and a bad command line or file with 2" with scenarios {
@@ -443,15 +411,6 @@ test "tune says which trace is at fault, and prints no report" with scenarios {
   })
 }
 
-const mixed = """
-  interval 100
-  end 2400
-  beat calm 0 100 202 300 400 501 600 700 800 900 1000 1100 1200 1315 1415 1515 1615
-  crash calm 1650
-  beat noisy 10 110 190 315 405 515 615 710 815 915 1010 1110 1210 1310 1460 1560 1660 1760
-  crash noisy 1800
-  """
-
 test "auto gives each machine its own least deviation" with scenarios {
   with_tool(() => {
     expect run_command("alarms - normal:8:3 --min-deviation auto", input: mixed) == printed("""
@@ -593,9 +552,6 @@ test "each command offers auto in its help, and refuses any other word" with sce
     }
   })
 }
-
-const heard_too_late = "this machine is heard more than 10 intervals after its crash."
-  + " Check the crash's tick, or give a restarted machine a new name"
 
 test "each command refuses a machine that's heard over ten intervals after its crash"
     with scenarios {
