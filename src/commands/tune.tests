@@ -212,27 +212,15 @@ fn tuned_rows(report: Str) -> List<List<Text>> {
 }
 
 test "each row of both tables has compare's numbers, with the same least deviation" with scenarios {
-  other = "interval 70\nend 640\nbeat a 0 70 150 330 400\ncrash a 410\nbeat b 500\ncrash b 505"
+  uneven = "interval 70\nend 640\nbeat a 0 70 150 330 400\ncrash a 410\nbeat b 500\ncrash b 505"
+  (input, option) = each((uneven, "--min-deviation 40"), (mixed, "--min-deviation auto"))
   with_tool(() => {
-    report =
-      run_command("tune - --allow 0,2 --window 3 --min-deviation 40 --check in", input: other)
+    report = run_command("tune - --allow 0,2 --window 3 {option} --check in", input: input)
     rows = tuned_rows(report.stdout)
     expect rows.size == 12
     for at, row in rows {
       source = if at < 6 { "-" } else { "in" }
-      compared = run_command("compare {source} {row[0]} --min-deviation 40", input: other)
-      expect compared.stdout.lines()[4].words().list()[..6].join(" ") == row[..6].join(" ")
-    }
-  })
-}
-
-test "each row that tune prints with auto has the numbers of compare with auto" with scenarios {
-  with_tool(() => {
-    report = run_command("tune - --allow 0,2 --window 3 --min-deviation auto", input: mixed)
-    rows = tuned_rows(report.stdout)
-    expect rows.size == 6
-    for row in rows {
-      compared = run_command("compare - {row[0]} --min-deviation auto", input: mixed)
+      compared = run_command("compare {source} {row[0]} {option}", input: input)
       expect compared.stdout.lines()[4].words().list()[..6].join(" ") == row[..6].join(" ")
     }
   })
