@@ -78,6 +78,26 @@ test "auto measures just the first ten real gaps, and has the default with fewer
   })
 }
 
+test "auto is jumpy after a calm start, and has the default for a lone heartbeat" with scenarios {
+  input = """
+    interval 1000
+    end 12500
+    beat calm 0 1000 2000 3000 4000 5000 6000 7000 8000 9000 10000 11000 12010
+    beat early 9000
+    crash early 12200
+    beat late 12000
+    crash late 12100
+    """
+  with_tool(() => {
+    expect run_command("alarms - normal:8:5 --min-deviation auto", input: input) == printed("""
+      machine  last heard  alarm  cleared  verdict
+      calm          11000  12006    12010  false alarm
+      early          9000  11404        -  false alarm, until the crash at 12200 made it true
+      late          12000      -        -  missed the crash at 12100
+      """)
+  })
+}
+
 test "a threshold that's too small to date an alarm by is refused" with scenarios {
   input = "interval 1000000\nend 9000000\nbeat a 0 1000000 2000000"
   with_tool(() => {

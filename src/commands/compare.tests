@@ -35,6 +35,65 @@ test "compare goes by the allowance, and has settings of its own" with scenarios
   })
 }
 
+test "compare tests 21 settings if none is named" with scenarios {
+  with_tool(() => {
+    expect run_command("compare pause.trace --allow 1") == printed("""
+      2 machines, 15 heartbeats and 1 crash, up to tick 1000.
+
+                         false     time   missed   mean  worst
+      setting           alarms  accused  crashes  delay  delay       jumpy|slow
+      fixed:125              1    6.64%        0   95.0     95  !!!!!!!!!!|###
+      fixed:150              1    4.89%        0  120.0    120  !!!!!!!!!!|###
+      fixed:200              1    1.40%        0  170.0    170  !!!!!!!!!!|####
+      fixed:250              0       0%        0  220.0    220            |#####
+      fixed:300              0       0%        0  270.0    270            |#######
+      fixed:400              0       0%        0  370.0    370            |#########
+      fixed:600              0       0%        1      -      -            |            missed a crash
+      exponential:0.5        1    7.27%        0   86.0     86  !!!!!!!!!!|##          <- best
+      exponential:0.75       1    3.28%        0  143.0    143  !!!!!!!!!!|####
+      exponential:1          0       0%        0  201.0    201            |#####
+      exponential:1.5        0       0%        0  316.0    316            |########
+      exponential:2          0       0%        0  431.0    431            |##########
+      exponential:3          0       0%        1      -      -            |            missed a crash
+      normal:1               1    6.92%        0   89.0     89  !!!!!!!!!!|##
+      normal:2               1    5.80%        0  104.0    104  !!!!!!!!!!|###
+      normal:4               1    4.26%        0  124.0    124  !!!!!!!!!!|###
+      normal:8               1    2.17%        0  152.0    152  !!!!!!!!!!|####
+      normal:16              0       0%        0  189.0    189            |#####
+      normal:50              0       0%        0  286.0    286            |#######
+      normal:150             0       0%        0  448.0    448            |##########
+      normal:400             0       0%        1      -      -            |            missed a crash
+
+      Allowance: 1 false alarm.
+      Best tested: exponential:0.5, with 1 false alarm and a mean delay of 86.0 ticks.
+      """)
+  })
+}
+
+test "compare gives a tie to fewer false alarms, and then to the earlier setting" with scenarios {
+  command = "compare - fixed:120 fixed:250 fixed:249.5 --allow 2"
+  input = """
+    interval 100
+    end 900
+    beat a 0 100 250 350
+    crash a 600
+    """
+  with_tool(() => {
+    expect run_command(command, input: input) == printed("""
+      1 machine, 4 heartbeats and 1 crash, up to tick 900.
+
+                    false     time   missed   mean  worst
+      setting      alarms  accused  crashes  delay  delay       jumpy|slow
+      fixed:120         2   26.67%        0    0.0      0  !!!!!!!!!!|
+      fixed:250         0       0%        0    0.0      0            |      <- best
+      fixed:249.5       0       0%        0    0.0      0            |
+
+      Allowance: 2 false alarms.
+      Best tested: fixed:250, with 0 false alarms and a mean delay of 0.0 ticks.
+      """)
+  })
+}
+
 test "compare goes by auto" with scenarios {
   command = "compare - fixed:250 exponential:1 normal:1:3 normal:8:3 --min-deviation auto"
   input = """
@@ -83,5 +142,50 @@ test "compare says why no setting is best" with scenarios {
     expect last_line("compare in fixed:90").contains("each one is over the allowance")
     expect last_line("compare in fixed:90 fixed:1600").contains("missed a crash")
     expect last_line("compare -", "interval 5\nend 0\nbeat a 0").contains("no machine crashed")
+  })
+}
+
+test "compare marks no row best if nothing crashed" with scenarios {
+  input = """
+    interval 100
+    end 560
+    beat a 0 100 230 330 500
+    """
+  with_tool(() => {
+    expect run_command("compare - fixed:120 fixed:170", input: input) == printed("""
+      1 machine, 5 heartbeats and 0 crashes, up to tick 560.
+
+                  false     time   missed   mean  worst
+      setting    alarms  accused  crashes  delay  delay       jumpy|slow
+      fixed:120       2   10.70%        0      -      -  !!!!!!!!!!|      over allowance
+      fixed:170       0       0%        0      -      -            |
+
+      Allowance: 0 false alarms.
+      No setting is best: no machine crashed, so there are no delays to compare.
+      """)
+  })
+}
+
+test "a row that's over the allowance says so, even if it missed a crash too" with scenarios {
+  input = """
+    interval 100
+    end 700
+    beat a 0 100 500 600 700
+    beat b 0 100 200 300 400 500
+    crash b 550
+    """
+  with_tool(() => {
+    expect run_command("compare - fixed:150 fixed:300 fixed:400", input: input) == printed("""
+      2 machines, 11 heartbeats and 1 crash, up to tick 700.
+
+                  false     time   missed   mean  worst
+      setting    alarms  accused  crashes  delay  delay       jumpy|slow
+      fixed:150       1   19.98%        0  100.0    100  !!!!!!!!!!|##########  over allowance
+      fixed:300       1    7.99%        1      -      -  !!!!!!!!!!|            over allowance
+      fixed:400       0       0%        1      -      -            |            missed a crash
+
+      Allowance: 0 false alarms.
+      No setting is best: each one within the allowance missed a crash. Try a longer trace.
+      """)
   })
 }

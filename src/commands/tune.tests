@@ -271,3 +271,12 @@ test "a check trace is held to ten of its own intervals" with scenarios {
       == refused(1, "check trace: line 4: {heard_too_late}")
   })
 }
+
+test "a heartbeat that's too late is reported before the check trace's mistake" with scenarios {
+  input = "interval 10\nend 200\nbeat db 0 10 20 170\ncrash db 25\n"
+  with_tool(() => {
+    scenarios.write_file("bad.trace", "interval 10\nping\n")
+    expect run_command("tune - --check bad.trace", input: input)
+      == refused(1, "line 4: {heard_too_late}")
+  })
+}

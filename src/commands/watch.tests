@@ -40,6 +40,28 @@ test "watch's first mark is on the tick of the alarm" with scenarios {
   })
 }
 
+test "watch gives huge suspicion an exponent, and ends on a shorter step" with scenarios {
+  command = "watch - db normal:400:2 exponential:50:2 --from 200 --to 12500 --step 4000"
+  input = """
+    interval 100
+    end 20000
+    beat db 0 100 200
+    crash db 250
+    """
+  with_tool(() => {
+    expect run_command(command, input: input) == printed("""
+         tick  silence  truth    normal:400:2    exponential:50:2
+          200        0  healthy         0.000               0.000
+         4200     4000  crashed    132115.672 !            17.371
+         8200     8000  crashed    542089.970 !            34.743
+        12200    12000  crashed       1.230e6 !            52.115 !
+        12500    12300  crashed       1.292e6 !            53.418 !
+
+      A ! marks suspicion that has reached its threshold.
+      """)
+  })
+}
+
 test "watch goes by the least deviation too" with scenarios {
   with_tool(() => {
     // A silence of 220 is 3 deviations of 40 past the mean gap.
@@ -71,5 +93,12 @@ test "auto changes no reading before the eleventh heartbeat" with scenarios {
     usual = run_command(command, input: mixed)
     expect usual.exit_code == 0
     expect run_command("{command} --min-deviation auto", input: mixed) == usual
+  })
+}
+
+test "watch refuses to start before the machine's first heartbeat" with scenarios {
+  with_tool(() => {
+    expect run_command("watch pause.trace db fixed:150 --from 49")
+      == refused(2, "--from is before the machine's first heartbeat, at 50")
   })
 }
