@@ -1,6 +1,6 @@
 // A detector turns lateness into suspicion, and has a threshold at which it raises an alarm.
 import ./curve { Answers, Finite, library_gave }
-import ./forecast { Forecast, Forecaster, Model, Tuning, Window }
+import ./forecast { Forecast, Forecaster, Model, Briefing, Window }
 import ./trace { Tick }
 
 // Just below this range floats start to lose digits, and an alarm could be dated many ticks wrong.
@@ -55,9 +55,9 @@ pub type Detector {
   pub readonly untrained: Forecaster,  // Each machine's replay starts from a copy of this.
 }
 
-pub fn Detector.new(setting: Setting, tuning: Tuning) -> Detector {
+pub fn Detector.new(setting: Setting, briefing: Briefing) -> Detector {
   claim identical(result.setting, setting)
-  claim identical(result.untrained, Forecaster.new(setting.model, tuning))
+  claim identical(result.untrained, Forecaster.new(setting.model, briefing))
   claim every answers: Answers {
     if library_gave(answers) { result.is_calibrated(answers) }
   }
@@ -66,7 +66,7 @@ pub fn Detector.new(setting: Setting, tuning: Tuning) -> Detector {
   Detector {
     setting,
     cutoff: if setting.model is :normal(_) { curve.crossing(threshold) } else { threshold },
-    untrained: Forecaster.new(setting.model, tuning),
+    untrained: Forecaster.new(setting.model, briefing),
   }
 }
 

@@ -2,7 +2,7 @@ import ./trace { max_tick }
 
 fn detector(text: Str) -> Detector {
   setting = Setting.read(text) else panic("not a setting")
-  Detector.new(setting, Tuning { interval: 100, min_deviation: :ticks(5) })
+  Detector.new(setting, Briefing { interval: 100, min_deviation: :ticks(5) })
 }
 
 test "a setting is read from its text" {

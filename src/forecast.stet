@@ -34,7 +34,7 @@ pub MinDeviation is FromText {
 }
 
 // What a detector is told before it hears anything.
-pub data Tuning { interval: Period, min_deviation: MinDeviation }
+pub data Briefing { interval: Period, min_deviation: MinDeviation }
 
 pub fn default_min_deviation(interval: Period) -> Period { max(interval / 20, 1) }
 
@@ -129,23 +129,23 @@ spec fn Model.capacity(self) -> Int {
 // An adaptive forecaster starts from two guessed gaps, a quarter of an interval to either side of
 // it, which are forgotten like any others. `auto` starts from the default, since measuring gaps
 // before they're heard would show the detector the future.
-pub fn Forecaster.new(model: Model, tuning: Tuning) -> Forecaster {
+pub fn Forecaster.new(model: Model, briefing: Briefing) -> Forecaster {
   claim result.model == model
-  claim if tuning.min_deviation is :ticks(given) {
+  claim if briefing.min_deviation is :ticks(given) {
     result.min_deviation == given and result.first_gaps is none
   }
 
-  min_deviation = match tuning.min_deviation {
+  min_deviation = match briefing.min_deviation {
     :ticks(given) => given
-    :auto => default_min_deviation(tuning.interval)
+    :auto => default_min_deviation(briefing.interval)
   }
 
   var forecaster = Forecaster { model, min_deviation, first_gaps: none, history: History {} }
-  forecaster.learn(tuning.interval - tuning.interval / 4)
-  forecaster.learn(tuning.interval + tuning.interval / 4)
+  forecaster.learn(briefing.interval - briefing.interval / 4)
+  forecaster.learn(briefing.interval + briefing.interval / 4)
 
   // Measuring starts only now, so that the guesses don't count.
-  if tuning.min_deviation is :auto { forecaster.first_gaps = List<Gap>() }
+  if briefing.min_deviation is :auto { forecaster.first_gaps = List<Gap>() }
   forecaster
 }
 

@@ -1,5 +1,5 @@
 fn after(model: Model, interval: Period, gaps: [Gap]) -> Forecast {
-  var forecaster = Forecaster.new(model, Tuning { interval, min_deviation: :ticks(1) })
+  var forecaster = Forecaster.new(model, Briefing { interval, min_deviation: :ticks(1) })
   for gap in gaps { forecaster.learn(gap) }
   forecaster.forecast()
 }
@@ -14,7 +14,7 @@ test "an adaptive forecast starts from the interval" {
 }
 
 test "a perfectly regular machine gets the least deviation" {
-  var forecaster = Forecaster.new(:normal(2), Tuning { interval: 100, min_deviation: :ticks(7) })
+  var forecaster = Forecaster.new(:normal(2), Briefing { interval: 100, min_deviation: :ticks(7) })
   for _ in 0..2 { forecaster.learn(100) }
   expect forecaster.forecast() == Forecast { center: 100.0, scale: 7.0 }
 }
@@ -49,7 +49,7 @@ test "the forecast matches the textbook's mean and deviation" (
 
 // With a window of 2, two equal gaps have no deviation, so the scale after them is the minimum.
 fn auto_scale(interval: Period, gaps: [Gap]) -> F64 {
-  var forecaster = Forecaster.new(:normal(2), Tuning { interval, min_deviation: :auto })
+  var forecaster = Forecaster.new(:normal(2), Briefing { interval, min_deviation: :auto })
   for gap in gaps { forecaster.learn(gap) }
   forecaster.forecast().scale
 }

@@ -1,10 +1,10 @@
-import ./forecast { Tuning }
+import ./forecast { Briefing }
 import ./trace { Beats }
 
 fn timeout_of_ten() -> Detector {
   Detector.new(
     Setting { model: :fixed, threshold: 10.0 },
-    Tuning { interval: 5, min_deviation: :ticks(1) },
+    Briefing { interval: 5, min_deviation: :ticks(1) },
   )
 }
 

@@ -6,7 +6,7 @@ import ./alarm_report
 import ./comparison
 import ./curve { Answers, library_gave }
 import ./detector { Detector, Setting, default_window }
-import ./forecast { MinDeviation, Tuning }
+import ./forecast { MinDeviation, Briefing }
 import ./judge
 import ./number_lists { Allowances, Windows }
 import ./practice { Recipe }
@@ -115,8 +115,8 @@ fn read_check_trace(file: cli.FileOrDash) -> Trace {
   read_trace(file) catch :bad_trace(message) { fail Failure.bad_trace("check trace: {message}") }
 }
 
-fn tuning(trace: Trace, min_deviation: MinDeviation?) -> Tuning {
-  Tuning {
+fn briefing(trace: Trace, min_deviation: MinDeviation?) -> Briefing {
+  Briefing {
     interval: trace.interval,
     min_deviation: min_deviation else :ticks(forecast.default_min_deviation(trace.interval)),
   }
@@ -150,7 +150,7 @@ fn compare(trace: Trace, chosen: List<Setting>, options: Compare) {
   }
 
   settings = if chosen.is_empty() { ranking.default_settings(trace.interval) } else { chosen }
-  common = tuning(trace, options.min_deviation)
+  common = briefing(trace, options.min_deviation)
   scores = settings.map(setting => judge.score(Detector.new(setting, common), trace))
   print(comparison.render(trace, scores, options.allow))
 }
@@ -159,7 +159,7 @@ fn tune(file: cli.FileOrDash, options: Tune) {
   // The settings are found, and the best is marked, from the first trace and the options alone.
   claim before tuner.tune(tuned, told, models, allowances) {
     came_from(tuned, file)
-      and is_tuning_for(told, tuned, options.min_deviation)
+      and is_briefing_for(told, tuned, options.min_deviation)
       and models == tuner.models(options.window.items)
       and allowances == options.allow.items
   }
@@ -174,7 +174,7 @@ fn tune(file: cli.FileOrDash, options: Tune) {
   claim before tuner.check(second, told, rounds) {
     options.check is some(other)
       and came_from(second, other)
-      and is_tuning_for(told, second, options.min_deviation)
+      and is_briefing_for(told, second, options.min_deviation)
       and any tuner.tune(_, _, _, _) returned found { identical(rounds, found) }
   }
 
@@ -193,10 +193,10 @@ fn tune(file: cli.FileOrDash, options: Tune) {
   check_trace: Trace? = if options.check is some(other) { read_check_trace(other) } else { none }
 
   models = tuner.models(options.window.items)
-  rounds = tuner.tune(trace, tuning(trace, options.min_deviation), models, options.allow.items)
+  rounds = tuner.tune(trace, briefing(trace, options.min_deviation), models, options.allow.items)
   var report = tune_report.render(trace, rounds)
   if check_trace is some(second) {
-    checked = tuner.check(second, tuning(second, options.min_deviation), rounds)
+    checked = tuner.check(second, briefing(second, options.min_deviation), rounds)
     report.add("\n{tune_report.render_check(second, checked)}")
   }
 
@@ -207,13 +207,13 @@ spec fn came_from(trace: Trace, file: cli.FileOrDash) -> Bool {
   any read_trace(source) returned input { identical(source, file) and identical(input, trace) }
 }
 
-spec fn is_tuning_for(told: Tuning, trace: Trace, min_deviation: MinDeviation?) -> Bool {
+spec fn is_briefing_for(told: Briefing, trace: Trace, min_deviation: MinDeviation?) -> Bool {
   told.interval == trace.interval
     and told.min_deviation == (min_deviation else :ticks(max(trace.interval / 20, 1)))
 }
 
 fn list_alarms(trace: Trace, setting: Setting, options: Alarms) {
-  print(alarm_report.render(Detector.new(setting, tuning(trace, options.min_deviation)), trace))
+  print(alarm_report.render(Detector.new(setting, briefing(trace, options.min_deviation)), trace))
 }
 
 fn watch(trace: Trace, name: Str, settings: Settings, options: Watch) {
@@ -223,7 +223,7 @@ fn watch(trace: Trace, name: Str, settings: Settings, options: Watch) {
     fail Failure.bad_argument(e.message())
   }
 
-  common = tuning(trace, options.min_deviation)
+  common = briefing(trace, options.min_deviation)
   detectors = settings.map(setting => Detector.new(setting, common))
   print_with(add => timeline.write(detectors, machine, trace.end, span, add))
 }
@@ -246,7 +246,7 @@ spec fn was_read(beats: Beats, end: Tick) -> Bool {
 
 fn run(command: Command) {
   // All that a detector is told of the trace beforehand is its interval, so neither a crash nor a
-  // later heartbeat can reach it through its tuning.
+  // later heartbeat can reach it through its briefing.
   claim before Detector.new(_, told) {
     any trace.parse(_) returned input {
       told.interval == input.interval

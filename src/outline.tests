@@ -1,9 +1,9 @@
 import ./detector { Detector, Setting }
-import ./forecast { Tuning }
+import ./forecast { Briefing }
 
 fn detector(text: Str) -> Detector {
   setting = Setting.read(text) else panic("not a setting")
-  Detector.new(setting, Tuning { interval: 8, min_deviation: :ticks(1) })
+  Detector.new(setting, Briefing { interval: 8, min_deviation: :ticks(1) })
 }
 
 test "a silence only counts against a threshold for as long as the machine is healthy" {

@@ -3,7 +3,7 @@ part proofs/replay
 
 import ./curve { Answers, library_gave }
 import ./detector { Detector, suspicion_never_falls, suspicion_of }
-import ./forecast { Forecast, Forecaster, Model, Tuning, is_half_the_range, lateness_never_falls }
+import ./forecast { Forecast, Forecaster, Model, Briefing, is_half_the_range, lateness_never_falls }
 import ./trace { Beats, Period, Tick, max_tick }
 
 // The ticks from one heartbeat up to the next. A heartbeat is heard before its tick is judged.
@@ -333,39 +333,39 @@ pub proof fn future_is_unseen(
   }
 }
 
-// A machine's minimum deviation comes from the tuning and its own heartbeats so far, and so from no
-// other machine's.
+// A machine's minimum deviation comes from the briefing and its own heartbeats so far, and so from
+// no other machine's.
 pub proof fn min_deviation_is_its_own(
   model: Model,
-  tuning: Tuning,
+  briefing: Briefing,
   beats: Beats,
   end: Tick,
   i: Int,
 ) {
   require 0 <= i < beats.size, beats[beats.size - 1] <= end
 
-  spec untrained = Forecaster.new(model, tuning)
+  spec untrained = Forecaster.new(model, briefing)
   spec heard = beats[..i + 1]
   claim if silences(untrained, beats, end) returns all {
     forecaster = trained(untrained, heard)
     identical(all[i].expected, forecaster.forecast())
-      and is_min_deviation_for(forecaster.min_deviation, tuning, heard)
+      and is_min_deviation_for(forecaster.min_deviation, briefing, heard)
   }
 
-  if can_learn(untrained, heard) { measures_as_it_hears(model, tuning, heard) }
+  if can_learn(untrained, heard) { measures_as_it_hears(model, briefing, heard) }
 }
 
 // No minimum deviation, whether given or measured, changes a fixed or an exponential replay.
 pub proof fn only_normal_uses_min_deviation(
   model: Model,
-  tuning: Tuning,
-  other: Tuning,
+  briefing: Briefing,
+  other: Briefing,
   beats: Beats,
   end: Tick,
 ) {
-  require model is not :normal(_), tuning.interval == other.interval, beats[beats.size - 1] <= end
+  require model is not :normal(_), briefing.interval == other.interval, beats[beats.size - 1] <= end
 
-  spec first = Forecaster.new(model, tuning)
+  spec first = Forecaster.new(model, briefing)
   spec second = Forecaster.new(model, other)
   claim if silences(first, beats, end) returns ours
       and silences(second, beats, end) returns theirs {
@@ -381,10 +381,10 @@ pub proof fn only_normal_uses_min_deviation(
   }
 }
 
-spec fn is_min_deviation_for(used: Int, tuning: Tuning, heard: [Tick]) -> Bool {
-  match tuning.min_deviation {
+spec fn is_min_deviation_for(used: Int, briefing: Briefing, heard: [Tick]) -> Bool {
+  match briefing.min_deviation {
     :ticks(given) => used == given
-    :auto if heard.size < 11 => used == max(tuning.interval / 20, 1)
+    :auto if heard.size < 11 => used == max(briefing.interval / 20, 1)
     :auto => is_half_the_range(used, gaps_between(heard[..11]))
   }
 }

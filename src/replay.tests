@@ -1,10 +1,10 @@
 import ./detector { Setting }
-import ./forecast { MinDeviation, Model, Tuning }
+import ./forecast { MinDeviation, Model, Briefing }
 import ./normal_tail { NormalTail }
 
 fn detector(text: Str, min_deviation: MinDeviation = :ticks(1)) -> Detector {
   setting = Setting.read(text) else panic("not a setting")
-  Detector.new(setting, Tuning { interval: 8, min_deviation })
+  Detector.new(setting, Briefing { interval: 8, min_deviation })
 }
 
 test "a heartbeat that arrives on the deadline is in time, and one tick later isn't" {

@@ -7,7 +7,7 @@ part proofs/search
 
 import ./curve { Answers, library_gave }
 import ./detector { Detector, Setting }
-import ./forecast { Forecaster, Model, Tuning }
+import ./forecast { Forecaster, Model, Briefing }
 import ./judge { Score }
 import ./outline { Outline, is_no_higher }
 import ./ranking { Allowance }
@@ -32,22 +32,26 @@ fn candidate(model: Model, step: Step) -> Setting {
 }
 
 // One model's replay of a whole trace.
-pub type Search { pub readonly model: Model, pub readonly tuning: Tuning, outlines: List<Outline> }
+pub type Search {
+  pub readonly model: Model,
+  pub readonly briefing: Briefing,
+  outlines: List<Outline>,
+}
 
-pub fn Search.new(model: Model, tuning: Tuning, trace: Trace) -> Search {
-  claim result.model == model and result.tuning == tuning
+pub fn Search.new(model: Model, briefing: Briefing, trace: Trace) -> Search {
+  claim result.model == model and result.briefing == briefing
 
   // What the search expects of a threshold is what a whole replay with it scores.
   claim every detector: Detector {
-    if identical(detector.untrained, Forecaster.new(model, tuning))
+    if identical(detector.untrained, Forecaster.new(model, briefing))
         and judge.score(detector, trace) returns score {
       identical(result.outcome(detector), outcome_of(score))
     }
   }
 
-  untrained = Forecaster.new(model, tuning)
+  untrained = Forecaster.new(model, briefing)
   outlines = trace.machines.map(machine => Outline.new(untrained, machine, trace.end))
-  search = Search { model, tuning, outlines }
+  search = Search { model, briefing, outlines }
   prove every detector: Detector {
     if identical(detector.untrained, untrained) and judge.score(detector, trace) returns score {
       identical(search.outcome(detector), outcome_of(score))
@@ -65,7 +69,7 @@ pub fn Search.new(model: Model, tuning: Tuning, trace: Trace) -> Search {
 // it returns the lowest within the allowance, or else the highest.
 pub fn Search.quickest(self, allowance: Allowance) -> Detector {
   claim any step: Step { is_candidate(result.setting, @model, step) }
-  claim identical(result.untrained, Forecaster.new(@model, @tuning))
+  claim identical(result.untrained, Forecaster.new(@model, @briefing))
   claim every answers: Answers {
     if library_gave(answers) { result.is_calibrated(answers) }
   }
@@ -154,12 +158,12 @@ fn Search.detector(self, step: Step) -> Detector {
   require step <= last_step(@model)
 
   claim is_candidate(result.setting, @model, step)
-  claim identical(result.untrained, Forecaster.new(@model, @tuning))
+  claim identical(result.untrained, Forecaster.new(@model, @briefing))
   claim every answers: Answers {
     if library_gave(answers) { result.is_calibrated(answers) }
   }
 
-  Detector.new(candidate(@model, step), @tuning)
+  Detector.new(candidate(@model, step), @briefing)
 }
 
 fn Search.meets(self, goal: Goal, step: Step) -> Bool {

@@ -4,8 +4,8 @@ import ./normal_tail { NormalTail, Surprise }
 
 fn found(model: Model, text: Str, allowance: Allowance) -> Text {
   sample = trace.parse(text) catch _ { panic("not a trace") }
-  tuning = Tuning { interval: sample.interval, min_deviation: :ticks(1) }
-  "{Search.new(model, tuning, sample).quickest(allowance).setting}"
+  briefing = Briefing { interval: sample.interval, min_deviation: :ticks(1) }
+  "{Search.new(model, briefing, sample).quickest(allowance).setting}"
 }
 
 test "a larger allowance buys a quicker threshold" {
@@ -65,7 +65,7 @@ fn sketched(sketches: [Sketch]) -> Trace {
 
 // A slow model of the search. It keeps the detectors that it has made, since a normal one takes
 // some 65 calls of C.
-type PlainSearch { model: Model, tuning: Tuning, candidates: List<Detector> = [] }
+type PlainSearch { model: Model, briefing: Briefing, candidates: List<Detector> = [] }
 
 // Replays each candidate in turn, up to the first that's too patient to raise any alarm.
 fn PlainSearch.quickest(edit self, sample: Trace, allowance: Allowance) -> Setting {
@@ -74,7 +74,7 @@ fn PlainSearch.quickest(edit self, sample: Trace, allowance: Allowance) -> Setti
     count += 1
     if count > @candidates.size {
       threshold = if @model is :fixed { F64(count) } else { F64(count) / 1000.0 }
-      @candidates.push(Detector.new(Setting { model: @model, threshold }, @tuning))
+      @candidates.push(Detector.new(Setting { model: @model, threshold }, @briefing))
     }
 
     score = judge.score(@candidates[count - 1], sample)
@@ -89,11 +89,11 @@ fn PlainSearch.quickest(edit self, sample: Trace, allowance: Allowance) -> Setti
 }
 
 fn expect_agreement(edit plain: PlainSearch, sample: Trace, allowance: Allowance) {
-  expect Search.new(plain.model, plain.tuning, sample).quickest(allowance).setting
+  expect Search.new(plain.model, plain.briefing, sample).quickest(allowance).setting
     == plain.quickest(sample, allowance)
 }
 
-const sketch_tuning = Tuning { interval: 8, min_deviation: :ticks(20) }
+const sketch_briefing = Briefing { interval: 8, min_deviation: :ticks(20) }
 
 // Stands in for the C library, whose sandbox is too slow for so many calls. Like the normal tail,
 // this one gives a chance of a half at the mean.
@@ -106,7 +106,7 @@ LogisticTail is NormalTail {
 test "the search agrees with trying every candidate" (sketches: [Sketch; 2], allowance: FewAlarms)
     with NormalTail = LogisticTail {} {
   for model in [Model.fixed, Model.exponential(3), Model.normal(2)] {
-    var plain = PlainSearch { model, tuning: sketch_tuning }
+    var plain = PlainSearch { model, briefing: sketch_briefing }
     expect_agreement(edit plain, sketched(sketches), allowance)
   }
 }
@@ -123,7 +123,7 @@ fn draw_sketch(edit rng: random.Rng) -> Sketch {
 
 // This draws its own traces, so that they can all share one list of candidates.
 test "the search agrees with trying every normal candidate, as C scores them" {
-  var plain = PlainSearch { model: :normal(2), tuning: sketch_tuning }, rng = random.new(1)
+  var plain = PlainSearch { model: :normal(2), briefing: sketch_briefing }, rng = random.new(1)
   for _ in 0..30 {
     sample = sketched([draw_sketch(edit rng), draw_sketch(edit rng)])
     expect_agreement(edit plain, sample, rng.between(0, 5))

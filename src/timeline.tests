@@ -1,5 +1,5 @@
 import ./detector { Setting }
-import ./forecast { Tuning }
+import ./forecast { Briefing }
 import ./trace { max_tick }
 
 test "suspicion is cut short, and keeps to its column" {
@@ -64,7 +64,7 @@ test "a column of the table never falls as it crosses a million" (step: Stride) 
   (text, crossing) =
     each(("fixed:1e6", 1_000_000), ("exponential:1e6", 230_258_510), ("normal:1e6", 53_750))
   setting = Setting.read(text) else panic("not a setting")
-  detector = Detector.new(setting, Tuning { interval: 100, min_deviation: :ticks(5) })
+  detector = Detector.new(setting, Briefing { interval: 100, min_deviation: :ticks(5) })
   span = Span { from: crossing - 3 * step, to: crossing + 3 * step, step }
   var printed = List<u8>()
   write(

@@ -61,15 +61,17 @@ spec fn can_learn(untrained: Forecaster, heard: [Tick]) -> Bool {
   can_learn(untrained, before) and gap > 0 and with_gap(trained(untrained, before), gap) returns _
 }
 
-proof fn measures_as_it_hears(model: Model, tuning: Tuning, heard: [Tick]) {
-  require heard.size > 0, can_learn(Forecaster.new(model, tuning), heard)
+proof fn measures_as_it_hears(model: Model, briefing: Briefing, heard: [Tick]) {
+  require heard.size > 0, can_learn(Forecaster.new(model, briefing), heard)
 
-  spec now = trained(Forecaster.new(model, tuning), heard)
-  claim is_min_deviation_for(now.min_deviation, tuning, heard)
-  claim (now.first_gaps is not none) == (tuning.min_deviation is :auto and heard.size < 11)
+  spec now = trained(Forecaster.new(model, briefing), heard)
+  claim is_min_deviation_for(now.min_deviation, briefing, heard)
+  claim (now.first_gaps is not none) == (briefing.min_deviation is :auto and heard.size < 11)
   claim if now.first_gaps is some(gaps) { gaps == gaps_between(heard) }
 
-  if heard.size > 1 { measures_as_it_hears(model, tuning, heard[..heard.size - 1]) }
+  if heard.size > 1 {
+    measures_as_it_hears(model, briefing, heard[..heard.size - 1])
+  }
 }
 
 proof fn learn_alike(ours: Forecaster, theirs: Forecaster, heard: [Tick]) {
