@@ -1,7 +1,7 @@
 // Shows several settings' scores side by side, and names the best.
 import unicode
 import ./judge { Score }
-import ./ranking { Allowance, is_acceptable }
+import ./ranking { Allowance, qualifies }
 import ./trace { Trace }
 
 const bar_width = 10
@@ -11,12 +11,12 @@ pub const upper_headings: List<Text> = ["", "false", "time", "missed", "mean", "
 pub const lower_headings: List<Text> = ["setting", "alarms", "accused", "crashes", "delay", "delay"]
 
 pub fn render(trace: Trace, scores: [Score], allowance: Allowance) -> Text {
-  // The setting that's recommended was tested and is acceptable, and no other such one is quicker.
+  // The setting that's recommended was tested and qualifies, and no other such one is quicker.
   claim before recommendation(chosen) {
-    is_acceptable(chosen, allowance)
+    qualifies(chosen, allowance)
       and any score in scores { identical(score, chosen) }
       and every other in scores {
-        if is_acceptable(other, allowance) { chosen.total_delay <= other.total_delay }
+        if qualifies(other, allowance) { chosen.total_delay <= other.total_delay }
       }
   }
 
@@ -24,18 +24,18 @@ pub fn render(trace: Trace, scores: [Score], allowance: Allowance) -> Text {
   claim before recommendation(chosen) {
     any at, score in scores {
       identical(score, chosen) and every i, other in scores {
-        if is_acceptable(other, allowance) and other.total_delay == chosen.total_delay {
+        if qualifies(other, allowance) and other.total_delay == chosen.total_delay {
           (chosen.false_alarms, at) <= (other.false_alarms, i)
         }
       }
     }
   }
 
-  // One is recommended whenever there's a crash to compare them by, and one is acceptable.
+  // One is recommended whenever there's a crash to compare them by, and one qualifies.
   claim if succeeds {
     (recommendation called)
       == (trace.machines.any(machine => machine.crash is not none)
-        and scores.any(score => is_acceptable(score, allowance)))
+        and scores.any(score => qualifies(score, allowance)))
   }
 
   crashes = trace.crashes()

@@ -32,24 +32,22 @@ pub fn objection(score: Score, allowance: Allowance) -> Objection? {
   none
 }
 
-// Returns the position of the quickest acceptable score. These all detected the same crashes, so
+// Returns the position of the quickest qualifying score. These all detected the same crashes, so
 // their totals rank them as their means would. A tie goes to fewer false alarms, and then to the
 // earlier setting.
 pub fn best(scores: [Score], allowance: Allowance) -> Int? {
-  claim (result is none) == every score in scores { not is_acceptable(score, allowance) }
-  claim if result is some(at) {
-    0 <= at < scores.size and is_acceptable(scores[at], allowance)
-  }
+  claim (result is none) == every score in scores { not qualifies(score, allowance) }
+  claim if result is some(at) { 0 <= at < scores.size and qualifies(scores[at], allowance) }
 
   claim if result is some(at) {
     every other in scores {
-      if is_acceptable(other, allowance) { scores[at].total_delay <= other.total_delay }
+      if qualifies(other, allowance) { scores[at].total_delay <= other.total_delay }
     }
   }
 
   claim if result is some(at) {
     every i, other in scores {
-      if is_acceptable(other, allowance) and other.total_delay == scores[at].total_delay {
+      if qualifies(other, allowance) and other.total_delay == scores[at].total_delay {
         scores[at].false_alarms < other.false_alarms
           or (scores[at].false_alarms == other.false_alarms and at <= i)
       }
@@ -68,6 +66,6 @@ pub fn best(scores: [Score], allowance: Allowance) -> Int? {
 
 fn cost(score: Score) -> (i128, Int) { (score.total_delay, score.false_alarms) }
 
-pub spec fn is_acceptable(score: Score, allowance: Int) -> Bool {
+pub spec fn qualifies(score: Score, allowance: Int) -> Bool {
   score.false_alarms <= allowance and score.missed <= 0
 }

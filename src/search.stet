@@ -65,7 +65,7 @@ pub fn Search.new(model: Model, briefing: Briefing, trace: Trace) -> Search {
   search
 }
 
-// A tie goes to fewer false alarms, and then to the lower threshold. If no candidate is acceptable,
+// A tie goes to fewer false alarms, and then to the lower threshold. If no candidate qualifies,
 // it returns the lowest within the allowance, or else the highest.
 pub fn Search.quickest(self, allowance: Allowance) -> Detector {
   claim any step: Step { is_candidate(result.setting, @model, step) }

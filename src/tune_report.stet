@@ -2,7 +2,7 @@
 import unicode
 import ./comparison { best_mark, lower_headings, remark, summary, upper_headings }
 import ./judge
-import ./ranking { is_acceptable }
+import ./ranking { qualifies }
 import ./trace { Trace }
 import ./tuner { Round }
 
@@ -22,12 +22,12 @@ pub fn render_check(trace: Trace, rounds: [Round]) -> Text {
 }
 
 fn verdicts(round: Round, has_crash: Bool) -> List<Text> {
-  // A row that's marked best is acceptable, and no other such one is quicker.
+  // A row that's marked best qualifies, and no other such one is quicker.
   claim result.size == round.scores.size
   claim every at, score in round.scores {
     if result[at] == "<- best" {
-      is_acceptable(score, round.allowance) and every i, other in round.scores {
-        if is_acceptable(other, round.allowance) {
+      qualifies(score, round.allowance) and every i, other in round.scores {
+        if qualifies(other, round.allowance) {
           (score.total_delay, score.false_alarms, at) <= (other.total_delay, other.false_alarms, i)
         }
       }
@@ -35,7 +35,7 @@ fn verdicts(round: Round, has_crash: Bool) -> List<Text> {
   }
 
   claim result.has("<- best")
-    == (has_crash and round.scores.any(score => is_acceptable(score, round.allowance)))
+    == (has_crash and round.scores.any(score => qualifies(score, round.allowance)))
 
   best = if has_crash { ranking.best(round.scores, round.allowance) } else { none }
   List.filled_by(round.scores.size, at => {

@@ -3,7 +3,7 @@ import ./curve { Answers, library_gave }
 import ./detector { Detector }
 import ./forecast { Forecaster, Model, Briefing, Window }
 import ./judge { Score }
-import ./ranking { Allowance, is_acceptable }
+import ./ranking { Allowance, qualifies }
 import ./search { Search, Step, is_candidate, is_no_worse, outcome_of }
 import ./trace { Trace }
 
@@ -36,7 +36,7 @@ pub fn tune(
     every score in round.scores { was_replayed(score, trace, briefing) }
   }
 
-  // Nobody could do better by hand. Whenever a candidate is acceptable, so is the one that's found,
+  // Nobody could do better by hand. Whenever a candidate qualifies, so does the one that's found,
   // and it's at least as quick.
   claim every answers: Answers {
     every round in result {
@@ -45,9 +45,9 @@ pub fn tune(
           if library_gave(answers)
               and is_rival(other, models[i], briefing, answers)
               and judge.score(other, trace) returns theirs
-              and is_acceptable(theirs, round.allowance)
+              and qualifies(theirs, round.allowance)
               and trace.crashes() > 0 {
-            is_acceptable(score, round.allowance) and score.total_delay <= theirs.total_delay
+            qualifies(score, round.allowance) and score.total_delay <= theirs.total_delay
           }
         }
       }

@@ -94,7 +94,7 @@ test "tune shows the lowest threshold within the allowance if nothing crashed" w
   })
 }
 
-test "tune says when a kind has no acceptable threshold" with scenarios {
+test "tune says when a kind has no threshold that qualifies" with scenarios {
   input = """
     interval 10
     end 5100
