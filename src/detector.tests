@@ -1,9 +1,12 @@
 import ./trace { max_tick }
 
-fn detector(text: Str) -> Detector {
+// Other modules' tests make their detectors with this too.
+pub fn detector_for(text: Str, briefing: Briefing) -> Detector {
   setting = Setting.read(text) else panic("not a setting")
-  Detector.new(setting, Briefing { interval: 100, min_deviation: :ticks(5) })
+  Detector.new(setting, briefing)
 }
+
+const usual_briefing = Briefing { interval: 100, min_deviation: :ticks(5) }
 
 test "a setting is read from its text" {
   expect Setting.read("fixed:1500") == Setting { model: :fixed, threshold: 1500.0 }
@@ -28,21 +31,21 @@ test "each kind scores a silence in its own way" {
     ("exponential:1", 0.760015),
     ("normal:1", 2.869699),
   ] {
-    subject = detector(text)
+    subject = detector_for(text, usual_briefing)
     expect subject.suspicion(subject.untrained.forecast(), 175).is_near(expected, 1e-6)
   }
 }
 
 test "suspicion never falls, with the real C library" (a: Tick, b: Tick) {
   for text in ["fixed:1", "exponential:1", "normal:1"] {
-    subject = detector(text)
+    subject = detector_for(text, usual_briefing)
     expected = subject.untrained.forecast()
     expect subject.suspicion(expected, min(a, b)) <= subject.suspicion(expected, max(a, b))
   }
 }
 
 test "suspicion grows with each tick, through the switch of formulas and the underflow" {
-  subject = detector("normal:1")
+  subject = detector_for("normal:1", usual_briefing)
   expected = Forecast { center: 100.0, scale: 5.0 }
   start = each(0, 240, 280, max_tick / 1000)
   scores = List.filled_by(30, i => subject.suspicion(expected, start + i))

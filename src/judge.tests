@@ -1,11 +1,9 @@
+import ./detector { detector_for }
 import ./forecast { Briefing }
 import ./trace { Beats }
 
 fn timeout_of_ten() -> Detector {
-  Detector.new(
-    Setting { model: :fixed, threshold: 10.0 },
-    Briefing { interval: 5, min_deviation: :ticks(1) },
-  )
+  detector_for("fixed:10", Briefing { interval: 5, min_deviation: :ticks(1) })
 }
 
 // Judges a timeout of 10 ticks, in a trace that ends at 100.

@@ -1,35 +1,33 @@
-import ./detector { Setting }
+import ./detector { detector_for }
 import ./forecast { MinDeviation, Model, Briefing }
 import ./normal_tail { NormalTail }
 
-fn detector(text: Str, min_deviation: MinDeviation = :ticks(1)) -> Detector {
-  setting = Setting.read(text) else panic("not a setting")
-  Detector.new(setting, Briefing { interval: 8, min_deviation })
-}
+const usual_briefing = Briefing { interval: 8, min_deviation: :ticks(1) }
+const auto_briefing = Briefing { ..usual_briefing, min_deviation: :auto }
 
 test "a heartbeat that arrives on the deadline is in time, and one tick later isn't" {
-  expect alarms(detector("fixed:10"), [0, 10, 21], 30)
+  expect alarms(detector_for("fixed:10", usual_briefing), [0, 10, 21], 30)
     == [Alarm { last_heard: 10, raised: 20, cleared: 21 }]
 }
 
 test "an alarm can be raised on the trace's last tick, but not after it" {
-  expect alarms(detector("fixed:10"), [5], 15)
+  expect alarms(detector_for("fixed:10", usual_briefing), [5], 15)
     == [Alarm { last_heard: 5, raised: 15, cleared: none }]
-  expect alarms(detector("fixed:10"), [5], 14).is_empty()
+  expect alarms(detector_for("fixed:10", usual_briefing), [5], 14).is_empty()
 }
 
 test "a threshold between two ticks is reached at the later one" {
-  expect alarms(detector("fixed:9.01"), [0], 99)[0].raised == 10
+  expect alarms(detector_for("fixed:9.01", usual_briefing), [0], 99)[0].raised == 10
 }
 
 test "a threshold that's low enough is reached on the heartbeat's own tick" {
-  expect alarms(detector("normal:1e-9"), [3], 99)[0].raised == 3
+  expect alarms(detector_for("normal:1e-9", usual_briefing), [3], 99)[0].raised == 3
 }
 
 test "a threshold far beyond the smallest probability is still dated exactly" {
   // By mpmath, a surprise of a million is 2145.962... deviations, of 2 ticks each, past 8.
-  expect alarms(detector("normal:1e6"), [0], max_tick)[0].raised == 4300
-  expect alarms(detector("normal:1e300"), [0], max_tick).is_empty()
+  expect alarms(detector_for("normal:1e6", usual_briefing), [0], max_tick)[0].raised == 4300
+  expect alarms(detector_for("normal:1e300", usual_briefing), [0], max_tick).is_empty()
 }
 
 table Case    | text: Str           | window: Int | threshold: F64 {
@@ -90,8 +88,6 @@ fn beats_after(waits: [Wait]) -> Beats {
   beats
 }
 
-const min_deviations: List<MinDeviation> = [:ticks(1), :auto]
-
 test "the alarms match those of a detector that's asked at every tick" (
   case: Case,
   waits: List<Wait>,
@@ -99,9 +95,9 @@ test "the alarms match those of a detector that's asked at every tick" (
 ) {
   beats = beats_after(waits)
   end = beats[beats.size - 1] + last_wait - 1
-  for min_deviation in min_deviations {
-    expect alarms(detector(case.text, min_deviation), beats, end)
-      == plain_alarms(case, min_deviation, beats, end)
+  for briefing in [usual_briefing, auto_briefing] {
+    expect alarms(detector_for(case.text, briefing), beats, end)
+      == plain_alarms(case, briefing.min_deviation, beats, end)
   }
 }
 
@@ -113,8 +109,8 @@ test "later heartbeats change no alarm that was already raised" (
   beats = beats_after(waits)
   present = Int(now) + 2
   end = max(beats[beats.size - 1], present)
-  for min_deviation in min_deviations {
-    subject = detector(case.text, min_deviation)
+  for briefing in [usual_briefing, auto_briefing] {
+    subject = detector_for(case.text, briefing)
     in_hindsight = alarms(subject, beats, end).map(alarm => alarm.raised)
     at_the_time = alarms(subject, beats.filter(tick => tick <= present), present)
     expect at_the_time.map(alarm => alarm.raised) == in_hindsight.filter(tick => tick <= present)
@@ -127,7 +123,7 @@ test "with auto, a pause among the first ten gaps doesn't excuse itself, but doe
   waits[at] = 60
   waits[19] = 60
   beats = beats_after(waits)
-  found = alarms(detector("normal:3:4", :auto), beats, beats[20])
+  found = alarms(detector_for("normal:3:4", auto_briefing), beats, beats[20])
   expect found.map(alarm => alarm.last_heard) == [beats[at]]
 }
 
@@ -139,9 +135,10 @@ test "a reading is that of a detector that has only the heartbeats so far" (
   beats = beats_after(waits)
   present = Int(now) + 2
   end = max(beats[beats.size - 1], present)
-  for min_deviation in min_deviations {
-    reading = Playback.new(detector(case.text, min_deviation), beats, end).read(present)
-    expected = plain_suspicion(case, min_deviation, beats.filter(tick => tick <= present), present)
+  for briefing in [usual_briefing, auto_briefing] {
+    reading = Playback.new(detector_for(case.text, briefing), beats, end).read(present)
+    expected =
+      plain_suspicion(case, briefing.min_deviation, beats.filter(tick => tick <= present), present)
     expect reading.suspicion.is_near(expected, 1e-9 * max(expected, 1.0))
     expect reading.is_alarmed == (expected >= case.threshold)
   }

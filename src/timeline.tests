@@ -1,4 +1,4 @@
-import ./detector { Setting }
+import ./detector { detector_for }
 import ./forecast { Briefing }
 import ./trace { max_tick }
 
@@ -63,8 +63,7 @@ test "a column of the table never falls as it crosses a million" (step: Stride) 
   // With a mean gap of 100 and a deviation of 25, each reaches a million at about this tick.
   (text, crossing) =
     each(("fixed:1e6", 1_000_000), ("exponential:1e6", 230_258_510), ("normal:1e6", 53_750))
-  setting = Setting.read(text) else panic("not a setting")
-  detector = Detector.new(setting, Briefing { interval: 100, min_deviation: :ticks(5) })
+  detector = detector_for(text, Briefing { interval: 100, min_deviation: :ticks(5) })
   span = Span { from: crossing - 3 * step, to: crossing + 3 * step, step }
   var printed = List<u8>()
   write(
