@@ -1,14 +1,10 @@
 // Shows several settings' scores side by side, and names the best.
-import unicode
 import ./judge { Score }
 import ./ranking { Allowance, qualifies }
+import ./score_table { Column, best_mark, cells, format_mean_delay, remark, score_columns, summary }
 import ./trace { Trace }
 
 const bar_width = 10
-
-pub const best_mark = "<- best"
-pub const upper_headings: List<Text> = ["", "false", "time", "missed", "mean", "worst"]
-pub const lower_headings: List<Text> = ["setting", "alarms", "accused", "crashes", "delay", "delay"]
 
 pub fn render(trace: Trace, scores: [Score], allowance: Allowance) -> Text {
   // The setting that's recommended was tested and qualifies, and no other such one is quicker.
@@ -43,13 +39,13 @@ pub fn render(trace: Trace, scores: [Score], allowance: Allowance) -> Text {
   healthy_ticks = judge.healthy_ticks(trace)
   chart = Chart.new(scores)
 
-  var rows: List<List<Text>> = [upper_headings, lower_headings + [chart_heading]]
+  var rows = List<List<Text>>()
   for at, score in scores {
     verdict = if best == at { best_mark } else { remark(score, allowance) else "" }
     rows.push(cells(score, healthy_ticks) + [chart.bars(score), Text(verdict)])
   }
 
-  body = unicode.format_table(rows, [:left, :right, :right, :right, :right, :right])
+  body = score_table.format(score_columns + [chart_column], rows)
   outcome = if best is some(at) {
     recommendation(scores[at])
   } else {
@@ -59,52 +55,7 @@ pub fn render(trace: Trace, scores: [Score], allowance: Allowance) -> Text {
   "{summary(trace)}\n\n{body}\nAllowance: {count_false_alarms(allowance)}.\n{outcome}\n"
 }
 
-pub fn summary(trace: Trace) -> Text {
-  machines = trace.machines.size.with_noun("machine", "machines")
-  beats = trace.machines.sum(machine => machine.beats.size).with_noun("heartbeat", "heartbeats")
-  crashes = trace.crashes().with_noun("crash", "crashes")
-  "{machines}, {beats} and {crashes}, up to tick {trace.end}."
-}
-
-// Returns a score's cell for each heading.
-pub fn cells(score: Score, healthy_ticks: i128) -> List<Text> {
-  [
-    "{score.setting}",
-    "{score.false_alarms}",
-    percentage(score.wrong_ticks, healthy_ticks),
-    "{score.missed}",
-    format_mean_delay(score) else "-",
-    if score.detected > 0 { "{score.worst_delay}" } else { "-" },
-  ]
-}
-
 fn count_false_alarms(count: Int) -> Text { count.with_noun("false alarm", "false alarms") }
-
-fn format_mean_delay(score: Score) -> Text? {
-  if score.detected > 0 { format_ratio(score.total_delay, score.detected, 1) } else { none }
-}
-
-// A mistake, however brief, never shows as zero.
-fn percentage(part: i128, whole: i128) -> Text {
-  if part == 0 { return "0%" }
-  if 10_000 * part < whole { "<0.01%" } else { "{format_ratio(100 * part, whole, 2)}%" }
-}
-
-// This divides in integers, since a float has no room for the tenths of a very long delay.
-fn format_ratio(numerator: i128, denominator: i128, places: Size) -> Text {
-  require numerator >= 0, denominator >= 1
-
-  scale = Int(10).pow(places)
-  units = Int((numerator * scale).div_round(denominator, :half_up) else never)
-  "{units / scale}.{(units % scale).zero_pad(places)}"
-}
-
-pub fn remark(score: Score, allowance: Allowance) -> Str? {
-  match try ranking.objection(score, allowance) {
-    :too_many_false_alarms => "over allowance"
-    :missed_a_crash => "missed a crash"
-  }
-}
 
 fn recommendation(score: Score) -> Text {
   delay = format_mean_delay(score) else panic("the best setting detects every crash")
@@ -112,11 +63,8 @@ fn recommendation(score: Score) -> Text {
     + " and a mean delay of {delay} ticks."
 }
 
-pub const nothing_crashed =
-  "No setting is best: no machine crashed, so there are no delays to compare."
-
 fn why_none_is_best(scores: [Score], allowance: Allowance, crashes: Int) -> Text {
-  if crashes == 0 { return nothing_crashed }
+  if crashes == 0 { return score_table.nothing_crashed }
   reason = if scores.all(score => score.false_alarms > allowance) {
     "each one is over the allowance. Try higher thresholds, or a larger --allow"
   } else {
@@ -126,7 +74,7 @@ fn why_none_is_best(scores: [Score], allowance: Allowance, crashes: Int) -> Text
   "No setting is best: {reason}."
 }
 
-const chart_heading = "jumpy".pad_start(bar_width) + "|slow"
+const chart_column = Column { lower: "jumpy".pad_start(bar_width) + "|slow", align: :left }
 
 // False alarms grow to the left, on a log scale since they span thousands, and delay to the right.
 type Chart { most_false_alarms: F64, longest_delay: F64 }

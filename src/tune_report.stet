@@ -1,15 +1,14 @@
-// Shows the settings that were found for each allowance, in `compare`'s columns.
-import unicode
-import ./comparison { best_mark, lower_headings, remark, summary, upper_headings }
+// Shows the settings that were found for each allowance, and how they did on a check trace.
 import ./judge
 import ./ranking { qualifies }
+import ./score_table { Column, best_mark, remark, score_columns, summary }
 import ./trace { Trace }
 import ./tuner { Round }
 
 pub fn render(trace: Trace, rounds: [Round]) -> Text {
   has_crash = trace.crashes() > 0
   body = format_rounds(trace, rounds, round => verdicts(round, has_crash))
-  ending = if has_crash { "" } else { "\n{comparison.nothing_crashed}\n" }
+  ending = if has_crash { "" } else { "\n{score_table.nothing_crashed}\n" }
   "{summary(trace)}\n\n{body}{ending}"
 }
 
@@ -46,13 +45,13 @@ fn verdicts(round: Round, has_crash: Bool) -> List<Text> {
 // `verdicts_of` gives the last cell of each of a round's rows.
 fn format_rounds(trace: Trace, rounds: [Round], verdicts_of: fn(Round) -> List<Text>) -> Text {
   healthy_ticks = judge.healthy_ticks(trace)
-  var rows: List<List<Text>> = [[""] + upper_headings, ["allow"] + lower_headings]
+  var rows = List<List<Text>>()
   for round in rounds {
     for at, verdict in verdicts_of(round) {
-      cells = comparison.cells(round.scores[at], healthy_ticks)
+      cells = score_table.cells(round.scores[at], healthy_ticks)
       rows.push(["{round.allowance}"] + cells + [verdict])
     }
   }
 
-  unicode.format_table(rows, [:right, :left, :right, :right, :right, :right, :right])
+  score_table.format([Column { lower: "allow" }] + score_columns, rows)
 }
