@@ -1,55 +1,34 @@
 // Shows several settings' scores side by side, and names the best.
 import ./judge { Score }
-import ./ranking { Allowance, qualifies }
-import ./score_table { Column, best_mark, cells, format_mean_delay, remark, score_columns, summary }
+import ./ranking { Allowance, has_best, is_best }
+import ./score_table { Column, format_mean_delay, score_columns, summary }
 import ./trace { Trace }
 
 const bar_width = 10
 
 pub fn render(trace: Trace, scores: [Score], allowance: Allowance) -> Text {
-  // The setting that's recommended was tested and qualifies, and no other such one is quicker.
-  claim before recommendation(chosen) {
-    qualifies(chosen, allowance)
-      and any score in scores { identical(score, chosen) }
-      and every other in scores {
-        if qualifies(other, allowance) { chosen.total_delay <= other.total_delay }
-      }
-  }
-
-  // A tie goes to fewer false alarms, and then to the earlier setting.
-  claim before recommendation(chosen) {
-    any at, score in scores {
-      identical(score, chosen) and every i, other in scores {
-        if qualifies(other, allowance) and other.total_delay == chosen.total_delay {
-          (chosen.false_alarms, at) <= (other.false_alarms, i)
-        }
-      }
-    }
-  }
-
-  // One is recommended whenever there's a crash to compare them by, and one qualifies.
+  // The best setting is recommended whenever there is one, and no other ever is.
   claim if succeeds {
-    (recommendation called)
-      == (trace.machines.any(machine => machine.crash is not none)
-        and scores.any(score => qualifies(score, allowance)))
+    (recommendation called) == has_best(trace, scores, allowance)
   }
 
-  crashes = trace.crashes()
-  best = if crashes == 0 { none } else { ranking.best(scores, allowance) }
+  claim before recommendation(chosen) {
+    any at, score in scores { identical(score, chosen) and is_best(at, scores, allowance) }
+  }
+
   healthy_ticks = judge.healthy_ticks(trace)
   chart = Chart.new(scores)
 
   var rows = List<List<Text>>()
-  for at, score in scores {
-    verdict = if best == at { best_mark } else { remark(score, allowance) else "" }
-    rows.push(cells(score, healthy_ticks) + [chart.bars(score), Text(verdict)])
+  for at, verdict in score_table.verdicts(trace, scores, allowance) {
+    rows.push(score_table.cells(scores[at], healthy_ticks) + [chart.bars(scores[at]), verdict])
   }
 
   body = score_table.format(score_columns + [chart_column], rows)
-  outcome = if best is some(at) {
+  outcome = if ranking.best(trace, scores, allowance) is some(at) {
     recommendation(scores[at])
   } else {
-    why_none_is_best(scores, allowance, crashes)
+    score_table.why_unranked(trace) else why_none_qualifies(scores, allowance)
   }
 
   "{summary(trace)}\n\n{body}\nAllowance: {count_false_alarms(allowance)}.\n{outcome}\n"
@@ -63,8 +42,7 @@ fn recommendation(score: Score) -> Text {
     + " and a mean delay of {delay} ticks."
 }
 
-fn why_none_is_best(scores: [Score], allowance: Allowance, crashes: Int) -> Text {
-  if crashes == 0 { return score_table.nothing_crashed }
+fn why_none_qualifies(scores: [Score], allowance: Allowance) -> Text {
   reason = if scores.all(score => score.false_alarms > allowance) {
     "each one is over the allowance. Try higher thresholds, or a larger --allow"
   } else {

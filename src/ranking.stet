@@ -1,7 +1,7 @@
 // Chooses which settings to test, and the best of them.
 import ./detector { Setting, default_window }
 import ./judge { Score }
-import ./trace { Period }
+import ./trace { Period, Trace }
 
 // How many false alarms may be raised over the whole trace.
 pub type Allowance = Int where it >= 0, "can't be negative"
@@ -32,27 +32,15 @@ pub fn objection(score: Score, allowance: Allowance) -> Objection? {
   none
 }
 
-// Returns the position of the quickest qualifying score. These all detected the same crashes, so
-// their totals rank them as their means would. A tie goes to fewer false alarms, and then to the
-// earlier setting.
-pub fn best(scores: [Score], allowance: Allowance) -> Int? {
-  claim (result is none) == every score in scores { not qualifies(score, allowance) }
-  claim if result is some(at) { 0 <= at < scores.size and qualifies(scores[at], allowance) }
+// Settings are ranked by their delays, and there are none without a crash.
+pub fn can_rank(trace: Trace) -> Bool { trace.crashes() > 0 }
 
-  claim if result is some(at) {
-    every other in scores {
-      if qualifies(other, allowance) { scores[at].total_delay <= other.total_delay }
-    }
-  }
+// Returns the position of the best of these scores, which were all made on this trace.
+pub fn best(trace: Trace, scores: [Score], allowance: Allowance) -> Int? {
+  claim (result is not none) == has_best(trace, scores, allowance)
+  claim if result is some(at) { is_best(at, scores, allowance) }
 
-  claim if result is some(at) {
-    every i, other in scores {
-      if qualifies(other, allowance) and other.total_delay == scores[at].total_delay {
-        scores[at].false_alarms < other.false_alarms
-          or (scores[at].false_alarms == other.false_alarms and at <= i)
-      }
-    }
-  }
+  if not can_rank(trace) { return none }
 
   var leader: Int? = none
   for at, score in scores {
@@ -64,8 +52,27 @@ pub fn best(scores: [Score], allowance: Allowance) -> Int? {
   leader
 }
 
+// Scores that qualify have all detected the same crashes, so their totals rank them as their means
+// would.
 fn cost(score: Score) -> (i128, Int) { (score.total_delay, score.false_alarms) }
 
 pub spec fn qualifies(score: Score, allowance: Int) -> Bool {
   score.false_alarms <= allowance and score.missed <= 0
+}
+
+// One is best whenever there's a crash to compare them by, and one qualifies.
+pub spec fn has_best(trace: Trace, scores: [Score], allowance: Int) -> Bool {
+  trace.machines.any(machine => machine.crash is not none)
+    and scores.any(score => qualifies(score, allowance))
+}
+
+// The score at this position qualifies, and no other such one is quicker. A tie goes to fewer false
+// alarms, and then to the earlier setting.
+pub spec fn is_best(at: Int, scores: [Score], allowance: Int) -> Bool {
+  chosen = scores.get(at) else return false
+  qualifies(chosen, allowance) and every i, other in scores {
+    if qualifies(other, allowance) {
+      (chosen.total_delay, chosen.false_alarms, at) <= (other.total_delay, other.false_alarms, i)
+    }
+  }
 }

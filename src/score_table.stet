@@ -1,7 +1,7 @@
 // The table of scores that `compare` and `tune` both print, and the words around it.
 import unicode { Align }
 import ./judge { Score }
-import ./ranking { Allowance }
+import ./ranking { Allowance, has_best, is_best }
 import ./trace { Trace }
 
 pub fn summary(trace: Trace) -> Text {
@@ -23,7 +23,7 @@ pub const score_columns: List<Column> = [
   Column { upper: "worst", lower: "delay" },
 ]
 
-// A row may end with one more cell, for a remark, which has no heading.
+// A row may end with one more cell, for its verdict, which has no heading.
 pub fn format(columns: [Column], take rows: List<List<Text>>) -> Text {
   rows.insert(0, columns.map(column => column.upper))
   rows.insert(1, columns.map(column => column.lower))
@@ -61,8 +61,21 @@ fn format_ratio(numerator: i128, denominator: i128, places: Size) -> Text {
   "{units / scale}.{(units % scale).zero_pad(places)}"
 }
 
-pub const best_mark = "<- best"
+// Returns the last cell of each score's row: the mark of the best, any remark, or else nothing.
+pub fn verdicts(trace: Trace, scores: [Score], allowance: Allowance) -> List<Text> {
+  claim result.size == scores.size
+  claim result.has("<- best") == has_best(trace, scores, allowance)
+  claim every at, verdict in result {
+    if verdict == "<- best" { is_best(at, scores, allowance) }
+  }
 
+  best = ranking.best(trace, scores, allowance)
+  List.filled_by(scores.size, at => {
+    Text(if best == at { "<- best" } else { remark(scores[at], allowance) else "" })
+  })
+}
+
+// Returns none if the score qualifies.
 pub fn remark(score: Score, allowance: Allowance) -> Str? {
   match try ranking.objection(score, allowance) {
     :too_many_false_alarms => "over allowance"
@@ -70,5 +83,8 @@ pub fn remark(score: Score, allowance: Allowance) -> Str? {
   }
 }
 
-pub const nothing_crashed =
+// Returns none if this trace can rank settings.
+pub fn why_unranked(trace: Trace) -> Text? {
+  if ranking.can_rank(trace) { return none }
   "No setting is best: no machine crashed, so there are no delays to compare."
+}
