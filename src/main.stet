@@ -9,6 +9,7 @@ import ./detector { Detector, Setting, default_window }
 import ./forecast { MinDeviation, Briefing }
 import ./judge
 import ./number_lists { Allowances, Windows }
+import ./playback { Playback }
 import ./practice { Recipe }
 import ./ranking { Allowance }
 import ./replay
@@ -257,7 +258,7 @@ fn run(command: Command) {
   // It then hears a machine's heartbeats just as they were read, up to the trace's own end, so a
   // crash can't reach it that way either.
   claim before replay.alarms(_, beats, end) { was_read(beats, end) }
-  claim before replay.Playback.new(_, beats, end) { was_read(beats, end) }
+  claim before Playback.new(_, beats, end) { was_read(beats, end) }
 
   match command {
     :generate(recipe) => print_with(add => practice.write(recipe, add))

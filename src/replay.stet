@@ -1,8 +1,8 @@
 // Plays one machine's heartbeats to a detector. Nothing here is told of a crash.
 part proofs/replay
 
-import ./curve { Answers, library_gave }
-import ./detector { Detector, suspicion_never_falls, suspicion_of }
+import ./curve { Answers }
+import ./detector { Detector, suspicion_of }
 import ./forecast { Forecast, Forecaster, Model, Briefing, is_half_the_range, lateness_never_falls }
 import ./trace { Beats, Period, Tick, max_tick }
 
@@ -85,70 +85,6 @@ pub fn alarms(detector: Detector, beats: Beats, end: Tick) -> List<Alarm> {
   found
 }
 
-// A detector's view of one machine, which can be read at any tick.
-pub type Playback {
-  pub readonly detector: Detector,
-  pub readonly beats: read Beats,
-  end: Tick,
-  silences: List<Silence>,
-}
-  claim @silences.size == @beats.size
-  claim every i in 0..@beats.size {
-    follows_beat(@silences[i], @detector.untrained, @beats, i, @end)
-  }
-
-pub fn Playback.new(detector: Detector, beats: Beats, end: Tick) -> Playback {
-  claim identical(result.detector, detector) and result.beats == beats
-
-  Playback { detector, beats, end, silences: silences(detector.untrained, beats, end) }
-}
-
-// Returns the silence that this tick is in.
-pub fn Playback.silence_at(self, tick: Tick) -> Silence {
-  require @beats[0] <= tick
-
-  claim result.since <= tick and heard_by(@beats, tick).last() == result.since
-  claim every answers: Answers {
-    suspicion_of(@detector.setting, answers, result.expected.lateness(tick - result.since))
-      == suspicion_at(@detector, answers, @beats, tick)
-  }
-
-  @silences[latest_beat(@beats, tick)]
-}
-
-pub data Reading { suspicion: F64, is_alarmed: Bool }
-
-pub fn Playback.read(self, tick: Tick) -> Reading {
-  require @beats[0] <= tick
-
-  // By the claim on `silence_at`, this is `suspicion_at`, which knows nothing of the future.
-  claim every answers: Answers {
-    if library_gave(answers) {
-      current = @silence_at(tick)
-      result.suspicion
-        == suspicion_of(@detector.setting, answers, current.expected.lateness(tick - current.since))
-    }
-  }
-
-  claim result.is_alarmed == (@detector.setting.threshold <= result.suspicion)
-
-  current = @silence_at(tick)
-  suspicion = @detector.suspicion(current.expected, tick - current.since)
-  Reading { suspicion, is_alarmed: suspicion >= @detector.setting.threshold }
-}
-
-// Returns the position of the last heartbeat to have arrived by this tick.
-pub fn latest_beat(beats: Beats, tick: Tick) -> Int {
-  require beats[0] <= tick
-
-  claim is_latest(beats, result, tick) and heard_by(beats, tick) == beats[..result + 1]
-
-  latest = beats.partition_point(beat => beat <= tick) - 1
-  proof heard_in_silence(beats, latest, tick)
-
-  latest
-}
-
 // Returns the silence that follows each heartbeat.
 pub fn silences(untrained: Forecaster, beats: Beats, end: Tick) -> List<Silence> {
   require beats[beats.size - 1] <= end
@@ -221,35 +157,6 @@ fn Silence.reaches(self, cutoff: F64, tick: Tick) -> Bool {
 // The claims don't use `reaches`, so that a slip there can't change them too.
 spec fn is_overdue(silence: Silence, cutoff: F64, tick: Tick) -> Bool {
   tick >= silence.since and cutoff <= silence.expected.lateness(tick - silence.since)
-}
-
-// A later reading is never lower, unless a heartbeat has arrived in between.
-pub proof fn readings_never_fall(playback: Playback, answers: Answers, earlier: Tick, later: Tick) {
-  require playback.beats[0] <= earlier <= later
-  require every beat in playback.beats { beat <= earlier or later < beat }
-
-  claim suspicion_at(playback.detector, answers, playback.beats, earlier)
-    <= suspicion_at(playback.detector, answers, playback.beats, later)
-
-  heard_in_some_silence(playback.beats, earlier)
-  prove every i in 0..playback.beats.size {
-    if is_latest(playback.beats, i, earlier) {
-      suspicion_at(playback.detector, answers, playback.beats, earlier)
-        <= suspicion_at(playback.detector, answers, playback.beats, later)
-    }
-  } by {
-    // Both ticks are in the same silence, so they have the same forecast.
-    heard_in_silence(playback.beats, i, earlier)
-    heard_in_silence(playback.beats, i, later)
-    spec current = playback.silences[i]
-    suspicion_never_falls(
-      playback.detector.setting,
-      answers,
-      current.expected,
-      earlier - current.since,
-      later - current.since,
-    )
-  }
 }
 
 // If two machines' heartbeats have been the same up to now, each alarm that one has had so far has
@@ -400,7 +307,7 @@ pub spec fn Alarm.stands_at(self, tick: Int) -> Bool {
 pub spec fn heard_by(beats: [Tick], tick: Int) -> [Tick] { beats.filter(beat => beat <= tick) }
 
 // Heartbeat i is the last one to have arrived by this tick.
-spec fn is_latest(beats: [Tick], i: Int, tick: Int) -> Bool {
+pub spec fn is_latest(beats: [Tick], i: Int, tick: Int) -> Bool {
   0 <= i < beats.size and beats[i] <= tick and if i + 1 < beats.size { tick < beats[i + 1] }
 }
 
@@ -418,7 +325,7 @@ pub spec fn is_suspected(detector: Detector, answers: Answers, beats: [Tick], ti
 
 // The silence runs from heartbeat i to just before the next, and its forecast comes from the
 // heartbeats up to i alone.
-spec fn follows_beat(
+pub spec fn follows_beat(
   silence: Silence,
   untrained: Forecaster,
   beats: Beats,

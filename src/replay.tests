@@ -1,6 +1,7 @@
 import ./detector { detector_for }
 import ./forecast { MinDeviation, Model, Briefing }
 import ./normal_tail { NormalTail }
+import ./playback { Playback }
 
 const usual_briefing = Briefing { interval: 8, min_deviation: :ticks(1) }
 const auto_briefing = Briefing { ..usual_briefing, min_deviation: :auto }

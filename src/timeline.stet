@@ -1,6 +1,6 @@
 // Shows how suspicion of one machine rises through a silence, and drops at a heartbeat.
 import ./detector { Detector }
-import ./replay { Playback }
+import ./playback { Playback, latest_beat }
 import ./trace { Machine, Period, Tick, Trace }
 
 // The ticks to show. The last step is cut short if it would pass `to`.
@@ -62,7 +62,7 @@ pub fn write<E>(
 
   for step in 0..=(span.to - span.from).ceil_div(span.step) {
     tick = min(span.from + step * span.step, span.to)
-    silence = tick - machine.beats[replay.latest_beat(machine.beats, tick)]
+    silence = tick - machine.beats[latest_beat(machine.beats, tick)]
     truth = if machine.crash is some(crash) and crash <= tick { "crashed" } else { "healthy" }
 
     var line = "{"{tick}".pad_start(tick_width)}  {"{silence}".pad_start(tick_width)}  {truth}"

@@ -7,7 +7,7 @@ proof fn beats_rise(beats: Beats) {
   }
 }
 
-proof fn heard_in_silence(beats: Beats, i: Int, tick: Int) {
+pub proof fn heard_in_silence(beats: Beats, i: Int, tick: Int) {
   require is_latest(beats, i, tick)
 
   claim heard_by(beats, tick) == beats[..i + 1]
@@ -16,7 +16,7 @@ proof fn heard_in_silence(beats: Beats, i: Int, tick: Int) {
   filter_all(beats[..i + 1], beat => beat <= tick)
 }
 
-proof fn heard_in_some_silence(beats: Beats, tick: Int) {
+pub proof fn heard_in_some_silence(beats: Beats, tick: Int) {
   require beats[0] <= tick
 
   claim any i in 0..beats.size { is_latest(beats, i, tick) }
