@@ -1,5 +1,5 @@
 // Plays one machine's heartbeats to a detector. Nothing here is told of a crash.
-part proofs/replay
+part proofs/replay, theorems/min_deviation, theorems/no_future
 
 import ./curve { Answers }
 import ./detector { Detector, suspicion_of }
@@ -157,147 +157,6 @@ fn Silence.reaches(self, cutoff: F64, tick: Tick) -> Bool {
 // The claims don't use `reaches`, so that a slip there can't change them too.
 spec fn is_overdue(silence: Silence, cutoff: F64, tick: Tick) -> Bool {
   tick >= silence.since and cutoff <= silence.expected.lateness(tick - silence.since)
-}
-
-// If two machines' heartbeats have been the same up to now, each alarm that one has had so far has
-// been raised for the other too, whatever comes next and wherever their traces end.
-pub proof fn alarms_ignore_the_future(
-  detector: Detector,
-  answers: Answers,
-  now: Tick,
-  beats: Beats,
-  end: Tick,
-  other: Beats,
-  other_end: Tick,
-) {
-  require detector.is_calibrated(answers), heard_by(beats, now) == heard_by(other, now)
-  require beats[beats.size - 1] <= end, other[other.size - 1] <= other_end, now <= other_end
-
-  claim if alarms(detector, beats, end) returns ours
-      and alarms(detector, other, other_end) returns theirs {
-    every alarm in ours {
-      if alarm.raised <= now {
-        any twin in theirs {
-          twin.raised == alarm.raised and twin.last_heard == alarm.last_heard
-        }
-      }
-    }
-  }
-
-  prove every tick in 0..=now { heard_by(beats, tick) == heard_by(other, tick) } by {
-    heard_earlier(beats, tick, now)
-    heard_earlier(other, tick, now)
-  }
-
-  // So the two machines have been suspected at the same ticks.
-  prove every tick in 0..=now {
-    is_suspected(detector, answers, beats, tick) == is_suspected(detector, answers, other, tick)
-  }
-
-  if alarms(detector, beats, end) returns ours
-      and alarms(detector, other, other_end) returns theirs {
-    prove every alarm in ours {
-      if alarm.raised <= now {
-        any twin in theirs {
-          twin.raised == alarm.raised and twin.last_heard == alarm.last_heard
-        }
-      }
-    } by {
-      last_heard_is_latest(alarm, beats, alarm.raised)
-      prove other[0] <= alarm.raised
-
-      // So one of the other's alarms stands then. Without these steps, the search is far longer.
-      prove is_suspected(detector, answers, other, alarm.raised)
-      prove any twin in theirs { twin.stands_at(alarm.raised) }
-      prove every twin in theirs {
-        if twin.stands_at(alarm.raised) {
-          twin.last_heard == alarm.last_heard and twin.raised == alarm.raised
-        }
-      } by {
-        last_heard_is_latest(twin, other, alarm.raised)
-        prove is_suspected(detector, answers, other, twin.raised)
-      }
-    }
-  }
-}
-
-// Two machines whose heartbeats have been the same so far get the same forecast, whatever comes
-// next.
-pub proof fn future_is_unseen(
-  untrained: Forecaster,
-  beats: Beats,
-  end: Tick,
-  other: Beats,
-  other_end: Tick,
-  i: Int,
-) {
-  require 0 <= i < min(beats.size, other.size), beats[..i + 1] == other[..i + 1]
-  require beats[beats.size - 1] <= end, other[other.size - 1] <= other_end
-
-  claim if silences(untrained, beats, end) returns ours
-      and silences(untrained, other, other_end) returns theirs {
-    identical(ours[i].expected, theirs[i].expected)
-  }
-}
-
-// A machine's minimum deviation comes from the briefing and its own heartbeats so far, and so from
-// no other machine's.
-pub proof fn min_deviation_is_its_own(
-  model: Model,
-  briefing: Briefing,
-  beats: Beats,
-  end: Tick,
-  i: Int,
-) {
-  require 0 <= i < beats.size, beats[beats.size - 1] <= end
-
-  spec untrained = Forecaster.new(model, briefing)
-  spec heard = beats[..i + 1]
-  claim if silences(untrained, beats, end) returns all {
-    forecaster = trained(untrained, heard)
-    identical(all[i].expected, forecaster.forecast())
-      and is_min_deviation_for(forecaster.min_deviation, briefing, heard)
-  }
-
-  if can_learn(untrained, heard) { measures_as_it_hears(model, briefing, heard) }
-}
-
-// No minimum deviation, whether given or measured, changes a fixed or an exponential replay.
-pub proof fn only_normal_uses_min_deviation(
-  model: Model,
-  briefing: Briefing,
-  other: Briefing,
-  beats: Beats,
-  end: Tick,
-) {
-  require model is not :normal(_), briefing.interval == other.interval, beats[beats.size - 1] <= end
-
-  spec first = Forecaster.new(model, briefing)
-  spec second = Forecaster.new(model, other)
-  claim if silences(first, beats, end) returns ours
-      and silences(second, beats, end) returns theirs {
-    identical(ours, theirs)
-  }
-
-  if silences(first, beats, end) returns ours and silences(second, beats, end) returns theirs {
-    prove every i in 0..beats.size { identical(ours[i], theirs[i]) } by {
-      prove follows_beat(ours[i], first, beats, i, end)
-      prove follows_beat(theirs[i], second, beats, i, end)
-      learn_alike(first, second, beats[..i + 1])
-    }
-  }
-}
-
-spec fn is_min_deviation_for(used: Int, briefing: Briefing, heard: [Tick]) -> Bool {
-  match briefing.min_deviation {
-    :ticks(given) => used == given
-    :auto if heard.size < 11 => used == max(briefing.interval / 20, 1)
-    :auto => is_half_the_range(used, gaps_between(heard[..11]))
-  }
-}
-
-spec fn gaps_between(heard: [Tick]) -> [Int] {
-  range_list(1, heard.size).map(i => heard[i] - heard[i - 1])
 }
 
 pub spec fn Alarm.stands_at(self, tick: Int) -> Bool {
