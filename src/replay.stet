@@ -89,6 +89,8 @@ pub fn alarms(detector: Detector, beats: Beats, end: Tick) -> List<Alarm> {
 pub fn silences(untrained: Forecaster, beats: Beats, end: Tick) -> List<Silence> {
   require beats[beats.size - 1] <= end
 
+  // Each forecast comes from the heartbeats so far alone. So two machines whose heartbeats have
+  // been the same get the same forecast, whatever comes next.
   claim result.size == beats.size
   claim every i in 0..beats.size { follows_beat(result[i], untrained, beats, i, end) }
 

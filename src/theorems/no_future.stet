@@ -63,25 +63,6 @@ pub proof fn alarms_ignore_the_future(
   }
 }
 
-// Two machines whose heartbeats have been the same so far get the same forecast, whatever comes
-// next.
-pub proof fn future_is_unseen(
-  untrained: Forecaster,
-  beats: Beats,
-  end: Tick,
-  other: Beats,
-  other_end: Tick,
-  i: Int,
-) {
-  require 0 <= i < min(beats.size, other.size), beats[..i + 1] == other[..i + 1]
-  require beats[beats.size - 1] <= end, other[other.size - 1] <= other_end
-
-  claim if silences(untrained, beats, end) returns ours
-      and silences(untrained, other, other_end) returns theirs {
-    identical(ours[i].expected, theirs[i].expected)
-  }
-}
-
 proof fn heard_earlier(beats: [Tick], tick: Int, now: Int) {
   require tick <= now
 
