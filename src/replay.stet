@@ -209,9 +209,3 @@ spec fn trained(untrained: Forecaster, heard: [Tick]) -> Forecaster {
   gap = heard[heard.size - 1] - heard[heard.size - 2]
   if gap > 0 { with_gap(before, gap) } else { before }
 }
-
-fn with_gap(forecaster: Forecaster, gap: Period) -> Forecaster {
-  var next = forecaster
-  next.learn(gap)
-  next
-}

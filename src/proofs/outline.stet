@@ -9,8 +9,7 @@ proof fn peaks_count_false_alarms(all: [Silence], crash: Tick?, cutoff: F64) {
 }
 
 proof fn last_silence_decides(all: [Silence], crash: Tick?, cutoff: F64) {
-  require 0 < all.size <= 1 << 48,
-    every i, silence in all { silence.is_broken == (i + 1 < all.size) }
+  require all.size > 0, every i, silence in all { silence.is_broken == (i + 1 < all.size) }
 
   claim judge.fate(all.filter_map(silence => silence.alarm(cutoff)), crash)
     == last_fate(all[all.size - 1], crash, cutoff)

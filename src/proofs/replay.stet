@@ -1,4 +1,4 @@
-// The lemmas that the replay's claims are proved from.
+// The lemmas and helpers that the replay's claims are proved from.
 part of replay
 
 proof fn beats_rise(beats: Beats) {
@@ -33,6 +33,14 @@ proof fn alarms_keep_order(all: [Silence], cutoff: F64) {
   }
 
   if all.size > 0 { alarms_keep_order(all[..all.size - 1], cutoff) }
+}
+
+// Only specs call this, so it never runs. It can't be a spec function itself, since `can_learn` has
+// to ask whether it returns.
+fn with_gap(forecaster: Forecaster, gap: Period) -> Forecaster {
+  var next = forecaster
+  next.learn(gap)
+  next
 }
 
 // No sum overflows as it hears these heartbeats. If one did, `trained` would mean nothing.
