@@ -25,18 +25,22 @@ type Command =
   | generate(Recipe)  // print a practice trace
   | compare(trace: cli.FileOrDash, setting: List<Setting>, Compare)  // find the best setting
   | tune(trace: cli.FileOrDash, Tune)  // find each detector's quickest threshold
-  | alarms(trace: cli.FileOrDash, setting: Setting, Alarms)  // list one setting's alarms
+  | alarms(trace: cli.FileOrDash, setting: Setting, DetectorOptions)  // list one setting's alarms
   | watch(trace: cli.FileOrDash, machine: Text, setting: Settings, Watch)  // see suspicion rise
 
 type Settings = List<Setting> where it.size > 0
 
-data Compare {
-  allow: Allowance = 0,  // how many false alarms the best setting may raise
-
+// Every command that replays a trace takes these.
+data DetectorOptions {
   // the least deviation that a normal detector assumes (interval / 20), or
   // auto for half the range of each machine's first ten gaps, once they're
   // heard. A pause among them makes that machine slow to be suspected
   min_deviation: MinDeviation?,
+}
+
+data Compare {
+  allow: Allowance = 0,  // how many false alarms the best setting may raise
+  detector: DetectorOptions,
 }
 
 data Tune {
@@ -46,52 +50,27 @@ data Tune {
   // how many gaps an adaptive detector remembers
   window: Windows = Windows { items: [default_window] },
 
-  // the least deviation that a normal detector assumes (interval / 20), or
-  // auto for half the range of each machine's first ten gaps, once they're
-  // heard. A pause among them makes that machine slow to be suspected
-  min_deviation: MinDeviation?,
-
+  detector: DetectorOptions,
   check: cli.FileOrDash?,  // a second trace, to see whether the settings hold on it
-}
-
-data Alarms {
-  // the least deviation that a normal detector assumes (interval / 20), or
-  // auto for half the range of each machine's first ten gaps, once they're
-  // heard. A pause among them makes that machine slow to be suspected
-  min_deviation: MinDeviation?,
 }
 
 data Watch {
   from: Tick?,    // the first tick to show (the machine's last heartbeat)
   to: Tick?,      // the last tick to show (five intervals later)
   step: Period?,  // ticks between rows (a twentieth of the span)
-
-  // the least deviation that a normal detector assumes (interval / 20), or
-  // auto for half the range of each machine's first ten gaps, once they're
-  // heard. A pause among them makes that machine slow to be suspected
-  min_deviation: MinDeviation?,
+  detector: DetectorOptions,
 }
 
 Command is cli.Cli
-
-Compare is cli.Cli {
-  allow as "--allow N", min_deviation as "--min-deviation TICKS|auto"
-}
+DetectorOptions is cli.Cli { min_deviation as "--min-deviation TICKS|auto" }
+Compare is cli.Cli { allow as "--allow N" }
 
 Tune is cli.Cli {
-  allow as "--allow N,...",
-  window as "--window N,...",
-  min_deviation as "--min-deviation TICKS|auto",
-  check as "--check TRACE"
+  allow as "--allow N,...", window as "--window N,...", check as "--check TRACE"
 }
 
-Alarms is cli.Cli { min_deviation as "--min-deviation TICKS|auto" }
-
 Watch is cli.Cli {
-  from as "--from TICK",
-  to as "--to TICK",
-  step as "--step TICKS",
-  min_deviation as "--min-deviation TICKS|auto"
+  from as "--from TICK", to as "--to TICK", step as "--step TICKS"
 }
 
 // The claims about alarms are for a calibrated detector, and no command replays any other.
@@ -116,11 +95,9 @@ fn read_check_trace(file: cli.FileOrDash) -> Trace {
   read_trace(file) catch :bad_trace(message) { fail Failure.bad_trace("check trace: {message}") }
 }
 
-fn briefing(trace: Trace, min_deviation: MinDeviation?) -> Briefing {
-  Briefing {
-    interval: trace.interval,
-    min_deviation: min_deviation else :ticks(forecast.default_min_deviation(trace.interval)),
-  }
+fn briefing(trace: Trace, options: DetectorOptions) -> Briefing {
+  min_deviation = options.min_deviation else :ticks(forecast.default_min_deviation(trace.interval))
+  Briefing { interval: trace.interval, min_deviation }
 }
 
 fn print_with(write: fn(fn([u8]) fails io.Error) fails io.Error) {
@@ -151,7 +128,7 @@ fn compare(trace: Trace, chosen: List<Setting>, options: Compare) {
   }
 
   settings = if chosen.is_empty() { ranking.default_settings(trace.interval) } else { chosen }
-  common = briefing(trace, options.min_deviation)
+  common = briefing(trace, options.detector)
   scores = settings.map(setting => judge.score(Detector.new(setting, common), trace))
   print(comparison.render(trace, scores, options.allow))
 }
@@ -160,7 +137,7 @@ fn tune(file: cli.FileOrDash, options: Tune) {
   // The settings are found, and the best is marked, from the first trace and the options alone.
   claim before tuner.tune(tuned, told, models, allowances) {
     came_from(tuned, file)
-      and is_briefing_for(told, tuned, options.min_deviation)
+      and is_briefing_for(told, tuned, options.detector)
       and models == tuner.models(options.window.items)
       and allowances == options.allow.items
   }
@@ -175,7 +152,7 @@ fn tune(file: cli.FileOrDash, options: Tune) {
   claim before tuner.check(second, told, rounds) {
     options.check is some(other)
       and came_from(second, other)
-      and is_briefing_for(told, second, options.min_deviation)
+      and is_briefing_for(told, second, options.detector)
       and any tuner.tune(_, _, _, _) returned found { identical(rounds, found) }
   }
 
@@ -194,10 +171,10 @@ fn tune(file: cli.FileOrDash, options: Tune) {
   check_trace: Trace? = if options.check is some(other) { read_check_trace(other) } else { none }
 
   models = tuner.models(options.window.items)
-  rounds = tuner.tune(trace, briefing(trace, options.min_deviation), models, options.allow.items)
+  rounds = tuner.tune(trace, briefing(trace, options.detector), models, options.allow.items)
   var report = tune_report.render(trace, rounds)
   if check_trace is some(second) {
-    checked = tuner.check(second, briefing(second, options.min_deviation), rounds)
+    checked = tuner.check(second, briefing(second, options.detector), rounds)
     report.add("\n{tune_report.render_check(second, checked)}")
   }
 
@@ -208,13 +185,13 @@ spec fn came_from(trace: Trace, file: cli.FileOrDash) -> Bool {
   any read_trace(source) returned input { identical(source, file) and identical(input, trace) }
 }
 
-spec fn is_briefing_for(told: Briefing, trace: Trace, min_deviation: MinDeviation?) -> Bool {
+spec fn is_briefing_for(told: Briefing, trace: Trace, options: DetectorOptions) -> Bool {
   told.interval == trace.interval
-    and told.min_deviation == (min_deviation else :ticks(max(trace.interval / 20, 1)))
+    and told.min_deviation == (options.min_deviation else :ticks(max(trace.interval / 20, 1)))
 }
 
-fn list_alarms(trace: Trace, setting: Setting, options: Alarms) {
-  print(alarm_report.render(Detector.new(setting, briefing(trace, options.min_deviation)), trace))
+fn list_alarms(trace: Trace, setting: Setting, options: DetectorOptions) {
+  print(alarm_report.render(Detector.new(setting, briefing(trace, options)), trace))
 }
 
 fn watch(trace: Trace, name: Str, settings: Settings, options: Watch) {
@@ -224,18 +201,18 @@ fn watch(trace: Trace, name: Str, settings: Settings, options: Watch) {
     fail Failure.bad_argument(e.message())
   }
 
-  common = briefing(trace, options.min_deviation)
+  common = briefing(trace, options.detector)
   detectors = settings.map(setting => Detector.new(setting, common))
   print_with(add => timeline.write(detectors, machine, trace.end, span, add))
 }
 
-spec fn Command.min_deviation(self) -> MinDeviation? {
+spec fn Command.detector_options(self) -> DetectorOptions? {
   match self {
     :generate(_) => none
-    :compare(_, _, options) => options.min_deviation
-    :tune(_, options) => options.min_deviation
-    :alarms(_, _, options) => options.min_deviation
-    :watch(_, _, _, options) => options.min_deviation
+    :compare(_, _, options) => options.detector
+    :tune(_, options) => options.detector
+    :alarms(_, _, options) => options
+    :watch(_, _, _, options) => options.detector
   }
 }
 
@@ -249,10 +226,8 @@ fn run(command: Command) {
   // All that a detector is told of the trace beforehand is its interval, so neither a crash nor a
   // later heartbeat can reach it through its briefing.
   claim before Detector.new(_, told) {
-    any trace.parse(_) returned input {
-      told.interval == input.interval
-        and told.min_deviation == (command.min_deviation() else :ticks(max(input.interval / 20, 1)))
-    }
+    command.detector_options() is some(options)
+      and any trace.parse(_) returned input { is_briefing_for(told, input, options) }
   }
 
   // It then hears a machine's heartbeats just as they were read, up to the trace's own end, so a
