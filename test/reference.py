@@ -25,6 +25,20 @@ Alarm = collections.namedtuple("Alarm", "last_heard raised cleared")
 Score = collections.namedtuple("Score",
                                "false_alarms percent_accused missed mean_delay worst_delay")
 
+ORDINARY = ["normal:0.2:5", "normal:3:20", "normal:250:4", "exponential:0.7:6"]
+
+# The formulas switch at a threshold of 197.309. A probability starts to lose digits at 307.65, and
+# is 0 from 323.6 on.
+EXTREME = [f"normal:{threshold}:4" for threshold in
+           ["1e-20", "197.3", "197.31", "307.6", "307.7", "320", "323.3", "324", "1000", "1000000"]]
+SETTINGS = ORDINARY + EXTREME + ["exponential:324:2", "normal:8", "fixed:3", "fixed:2500.5"]
+
+# The traces have to reach each of these, and raise an alarm for each setting.
+VERDICTS = ["false alarm", "made it true", "but cleared", "detected the crash", "missed the crash"]
+OUTCOMES = ["winner", "tie", "no machine crashed", "over the allowance", "missed a crash"]
+TUNINGS = [f"tuned {how}" for how in
+           ["to the quickest", "past a tie", "to the lowest", "to the highest"]]
+
 # What the traces turned out to exercise, so that no check can pass by never being reached.
 reached = set()
 
@@ -386,25 +400,12 @@ def check_refusal(trace):
         assert not at_fault, trace.text
 
 
-ORDINARY = ["normal:0.2:5", "normal:3:20", "normal:250:4", "exponential:0.7:6"]
-
-# The formulas switch at a threshold of 197.309. A probability starts to lose digits at 307.65, and
-# is 0 from 323.6 on.
-EXTREME = [f"normal:{threshold}:4" for threshold in
-           ["1e-20", "197.3", "197.31", "307.6", "307.7", "320", "323.3", "324", "1000", "1000000"]]
-SETTINGS = ORDINARY + EXTREME + ["exponential:324:2", "normal:8", "fixed:3", "fixed:2500.5"]
-VERDICTS = ["false alarm", "made it true", "but cleared", "detected the crash", "missed the crash"]
-OUTCOMES = ["winner", "tie", "no machine crashed", "over the allowance", "missed a crash"]
-TUNINGS = [f"tuned {how}" for how in
-           ["to the quickest", "past a tie", "to the lowest", "to the highest"]]
-
-generated = [generated_trace(*pair) for pair in enumerate([7, 1000, 10**6, 10**9])]
-measured = [with_auto(awkward_trace(seed, most_gaps=25)) for seed in range(20)]
-settings = [read_setting(text) for text in SETTINGS]
-for trace in [*generated, *map(awkward_trace, range(40)), with_auto(generated[1]), *measured]:
+def check_reports(trace, must_alarm=()):
+    """Checks `alarms`, `compare` and `watch`. Each setting in must_alarm has to raise an alarm."""
+    settings = [read_setting(text) for text in SETTINGS]
     for setting in settings:
         rows = check_alarms(trace, setting)
-        if trace in generated and setting.text in ORDINARY:
+        if setting.text in must_alarm:
             assert any(row.split()[2] != "-" for row in rows), setting.text
 
     # Each allowance is just enough for some setting, or one short.
@@ -415,18 +416,34 @@ for trace in [*generated, *map(awkward_trace, range(40)), with_auto(generated[1]
 
     # Watch a machine through the whole trace, and tick by tick around its last heartbeat.
     name, beats = next(iter(trace.beats.items()))
-    check_watch(trace, settings, name, beats[0], trace.end)
-    check_watch(trace, settings, name, max(beats[-1] - 2, beats[0]), min(beats[-1] + 4, trace.end))
+    around_last = max(beats[-1] - 2, beats[0]), min(beats[-1] + 4, trace.end)
+    for first, last in [(beats[0], trace.end), around_last]:
+        check_watch(trace, settings, name, first, last)
 
-for seed in range(40):
-    check_refusal(drawn_trace(seed))
-    check_tune(awkward_trace(seed), awkward_trace(seed + 1))
 
-for first, second in zip(measured, measured[1:]):
-    check_tune(first, second)
+def main():
+    generated = [generated_trace(*pair) for pair in enumerate([7, 1000, 10**6, 10**9])]
+    for trace in generated:
+        check_reports(trace, must_alarm=ORDINARY)
 
-for exponent in [*range(20, 300, 20), *range(300, 326)]:
-    check_tiny_threshold(f"1e-{exponent}")
+    for seed in range(40):
+        check_reports(awkward_trace(seed))
+        check_tune(awkward_trace(seed), awkward_trace(seed + 1))
+        check_refusal(drawn_trace(seed))
 
-missing = set(SETTINGS + VERDICTS + OUTCOMES + TUNINGS + ["refused"]) - reached
-assert not missing, missing
+    # Most of these machines have enough gaps for `auto` to measure.
+    measured = [with_auto(awkward_trace(seed, most_gaps=25)) for seed in range(20)]
+    for trace in [with_auto(generated[1]), *measured]:
+        check_reports(trace)
+    for first, second in zip(measured, measured[1:]):
+        check_tune(first, second)
+
+    for exponent in [*range(20, 300, 20), *range(300, 326)]:
+        check_tiny_threshold(f"1e-{exponent}")
+
+    missing = set(SETTINGS + VERDICTS + OUTCOMES + TUNINGS + ["refused"]) - reached
+    assert not missing, missing
+
+
+if __name__ == "__main__":
+    main()
