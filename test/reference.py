@@ -205,27 +205,42 @@ def check_score(row, expected):
         assert int(worst_delay) == expected.worst_delay, row
 
 
+def ranked(scores, trace, allowance):
+    """Returns the positions of the scores that qualify, best first, or none if nothing crashed."""
+    qualifying = [at for at, each in enumerate(scores)
+                  if trace.crashes and each.false_alarms <= allowance and not each.missed]
+    return sorted(qualifying, key=lambda at: (scores[at].mean_delay, scores[at].false_alarms, at))
+
+
+def remark(expected, allowance):
+    if expected.false_alarms > allowance:
+        return "over allowance"
+    return "missed a crash" if expected.missed else ""
+
+
+def last_cells(scores, trace, allowance):
+    best = ranked(scores, trace, allowance)[:1]
+    return ["<- best" if at in best else remark(each, allowance) for at, each in enumerate(scores)]
+
+
 def check_compare(trace, settings, scores, allowance):
     texts = [setting.text for setting in settings]
     lines = replay("compare", "-", *texts, "--allow", allowance, trace=trace).splitlines()
     rows, outcome = lines[4:-3], lines[-1]
     assert [row.split()[0] for row in rows] == texts
 
-    acceptable = sorted((each.mean_delay, each.false_alarms, at) for at, each in enumerate(scores)
-                        if trace.crashes and each.false_alarms <= allowance and not each.missed)
-    best = acceptable[0][2] if acceptable else None
-    for at, (row, expected) in enumerate(zip(rows, scores)):
+    for row, expected, last_cell in zip(rows, scores, last_cells(scores, trace, allowance)):
         check_score(row, expected)
-        remark = ("<- best" if at == best else "over allowance" if expected.false_alarms > allowance
-                  else "missed a crash" if expected.missed else "")
-        assert row.partition("|")[2].lstrip("# ") == remark, row
+        assert row.partition("|")[2].lstrip("# ") == last_cell, row
 
-    if best is not None:
+    if order := ranked(scores, trace, allowance):
+        best, *others = order
         count = scores[best].false_alarms
         noun = "false alarm" if count == 1 else "false alarms"
         assert outcome == (f"Best tested: {texts[best]}, with {count:,} {noun}"
                            f" and a mean delay of {rows[best].split()[4]} ticks."), outcome
-        reached.add("tie" if acceptable[1:] and acceptable[0][0] == acceptable[1][0] else "winner")
+        is_tie = any(scores[at].mean_delay == scores[best].mean_delay for at in others)
+        reached.add("tie" if is_tie else "winner")
     else:
         reason = ("no machine crashed" if not trace.crashes
                   else "over the allowance" if all(each.false_alarms > allowance for each in scores)
@@ -282,23 +297,21 @@ def contenders(kind, window, trace):
 def tuned(scored, trace, allowance):
     """Chooses among pairs of a setting and its score, which are in order of threshold."""
     within = [pair for pair in scored if pair[1].false_alarms <= allowance]
-    acceptable = [pair for pair in within if trace.crashes and not pair[1].missed]
-    if not acceptable:
+    order = ranked([each for _, each in scored], trace, allowance)
+    if not order:
         reached.add("tuned to the lowest" if within else "tuned to the highest")
         return within[0] if within else scored[-1]
 
-    chosen = min(acceptable, key=lambda pair: (pair[1].mean_delay, pair[1].false_alarms))
+    chosen = scored[order[0]]
     reached.add("tuned to the quickest" if chosen is within[0] else "tuned past a tie")
     return chosen
 
 
-def check_tuned_row(row, allowance, setting, expected, otherwise):
+def check_tuned_row(row, allowance, setting, expected, last_cell):
     words = row.split()
     assert words[:2] == [str(allowance), setting.text], (row, setting.text)
     check_score(" ".join(words[1:]), expected)
-    remark = ("over allowance" if expected.false_alarms > allowance
-              else "missed a crash" if expected.missed else otherwise)
-    assert " ".join(words[7:]) == remark, row
+    assert " ".join(words[7:]) == last_cell, row
 
 
 def check_tune(trace, second):
@@ -315,13 +328,12 @@ def check_tune(trace, second):
               for model in models]
     for allowance in [0, 1, 3, 20]:
         found = [tuned(pairs, trace, allowance) for pairs in scored]
-        ranked = sorted((each.mean_delay, each.false_alarms, at)
-                        for at, (_, each) in enumerate(found)
-                        if trace.crashes and each.false_alarms <= allowance and not each.missed)
-        for at, (setting, expected) in enumerate(found):
-            mark = "<- best" if ranked and ranked[0][2] == at else ""
-            check_tuned_row(next(rows), allowance, setting, expected, mark)
-            check_tuned_row(next(checked_rows), allowance, setting, score(setting, second), "held")
+        cells = last_cells([each for _, each in found], trace, allowance)
+        for (setting, expected), last_cell in zip(found, cells):
+            check_tuned_row(next(rows), allowance, setting, expected, last_cell)
+            checked = score(setting, second)
+            check_tuned_row(next(checked_rows), allowance, setting, checked,
+                            remark(checked, allowance) or "held")
     assert not [*rows, *checked_rows], report
 
 
