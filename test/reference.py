@@ -19,11 +19,15 @@ getcontext().Emin = MIN_EMIN
 LN_10 = Decimal(10).ln()
 ROOT_2_PI = (2 * Decimal("3.14159265358979323846264338327950288419716939937510582097494")).sqrt()
 
-Trace = collections.namedtuple("Trace", "text interval end beats crashes is_auto", defaults=[False])
+Trace = collections.namedtuple("Trace", "text interval end beats crashes crash_lines is_auto",
+                               defaults=[False])
 Setting = collections.namedtuple("Setting", "text kind threshold window")
 Alarm = collections.namedtuple("Alarm", "last_heard raised cleared")
 Score = collections.namedtuple("Score",
                                "false_alarms percent_accused missed mean_delay worst_delay")
+
+# A trace is refused if a machine is heard any longer than this after its crash.
+MOST_INTERVALS_LATE = 10
 
 ORDINARY = ["normal:0.2:5", "normal:3:20", "normal:250:4", "exponential:0.7:6"]
 
@@ -58,16 +62,17 @@ def with_auto(trace):
 
 
 def read_trace(text):
-    header, beats, crashes = {}, {}, {}
-    for words in map(str.split, text.splitlines()):
+    header, beats, crashes, crash_lines = {}, {}, {}, {}
+    for line, words in enumerate(map(str.split, text.splitlines()), start=1):
         if words[:1] == ["beat"]:
             beats.setdefault(words[1], set()).update(map(int, words[2:]))
         elif words[:1] == ["crash"]:
             crashes[words[1]] = int(words[2])
+            crash_lines[words[1]] = line
         elif words[:1] in (["interval"], ["end"]):
             header[words[0]] = int(words[1])
     beats = {name: sorted(ticks) for name, ticks in beats.items()}
-    return Trace(text, header["interval"], header["end"], beats, crashes)
+    return Trace(text, header["interval"], header["end"], beats, crashes, crash_lines)
 
 
 def read_setting(text):
@@ -357,8 +362,9 @@ def generated_trace(seed, interval):
                           "--duration", 200 * interval, "--pauses", 4, "--loss", 2))
 
 
-def drawn_trace(seed, most_gaps=12):
-    """Has what `generate` never makes: very long silences, crashes at any time, and no order."""
+def awkward_trace(seed, most_gaps=12, most_intervals_late=MOST_INTERVALS_LATE):
+    """Has what `generate` never makes: very long silences, crashes at any time, and no order.
+    No machine is heard more than most_intervals_late after its crash."""
     rng = random.Random(seed)
     interval = rng.choice([1, 3, 10, 1000, 10**6])
     lines, latest = [], 0
@@ -372,6 +378,7 @@ def drawn_trace(seed, most_gaps=12):
         # The fixed:3 setting raises its last alarm 3 ticks after the last heartbeat.
         crash = rng.choice([None, rng.randint(0, beats[-1]), beats[-1] + rng.choice([0, 2, 3, 4])])
         if crash is not None:
+            crash = max(crash, beats[-1] - most_intervals_late * interval)
             lines.append(f"crash {name} {crash}")
         latest = max(latest, beats[-1], crash or 0)
 
@@ -381,32 +388,14 @@ def drawn_trace(seed, most_gaps=12):
     return read_trace("\n".join(lines))
 
 
-def early_crashes(trace):
-    """Yields each crash that's more than ten intervals before its machine's last heartbeat, as its
-    line's index and a line that puts it exactly ten before."""
-    for at, words in enumerate(map(str.split, trace.text.splitlines())):
-        if words[0] == "crash":
-            earliest = trace.beats[words[1]][-1] - 10 * trace.interval
-            if int(words[2]) < earliest:
-                yield at, f"crash {words[1]} {earliest}"
-
-
-def awkward_trace(seed, most_gaps=12):
-    """Returns a drawn trace, with each crash that would be refused moved just far enough."""
-    drawn = drawn_trace(seed, most_gaps)
-    lines = drawn.text.splitlines()
-    for at, mended in early_crashes(drawn):
-        lines[at] = mended
-    return read_trace("\n".join(lines))
-
-
 def check_refusal(trace):
-    at_fault = [at + 1 for at, _ in early_crashes(trace)]
+    at_fault = [trace.crash_lines[name] for name, crash in trace.crashes.items()
+                if trace.beats[name][-1] > crash + MOST_INTERVALS_LATE * trace.interval]
     try:
         replay("compare", "-", "fixed:3", trace=trace)
     except subprocess.CalledProcessError as refusal:
         assert at_fault and (refusal.returncode, refusal.stdout) == (1, ""), trace.text
-        assert f"line {at_fault[0]}: this machine is heard more" in refusal.stderr, trace.text
+        assert f"line {min(at_fault)}: this machine is heard more" in refusal.stderr, trace.text
         reached.add("refused")
     else:
         assert not at_fault, trace.text
@@ -441,7 +430,7 @@ def main():
     for seed in range(40):
         check_reports(awkward_trace(seed))
         check_tune(awkward_trace(seed), awkward_trace(seed + 1))
-        check_refusal(drawn_trace(seed))
+        check_refusal(awkward_trace(seed, most_intervals_late=math.inf))
 
     # Most of these machines have enough gaps for `auto` to measure.
     measured = [with_auto(awkward_trace(seed, most_gaps=25)) for seed in range(20)]
