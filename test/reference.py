@@ -19,8 +19,7 @@ getcontext().Emin = MIN_EMIN
 LN_10 = Decimal(10).ln()
 ROOT_2_PI = (2 * Decimal("3.14159265358979323846264338327950288419716939937510582097494")).sqrt()
 
-Trace = collections.namedtuple("Trace", "text interval end beats crashes crash_lines is_auto",
-                               defaults=[False])
+Trace = collections.namedtuple("Trace", "text interval end beats crashes crash_lines")
 Setting = collections.namedtuple("Setting", "text kind threshold window")
 Alarm = collections.namedtuple("Alarm", "last_heard raised cleared")
 Score = collections.namedtuple("Score",
@@ -52,13 +51,9 @@ def run(*arguments, trace=None):
     return subprocess.run(command, input=trace, text=True, capture_output=True, check=True).stdout
 
 
-def replay(*arguments, trace):
-    options = ["--min-deviation", "auto"] if trace.is_auto else []
+def replay(*arguments, trace, is_auto):
+    options = ["--min-deviation", "auto"] if is_auto else []
     return run(*arguments, *options, trace=trace.text)
-
-
-def with_auto(trace):
-    return trace._replace(is_auto=True)
 
 
 def read_trace(text):
@@ -111,23 +106,23 @@ def deviations_to_reach(threshold):
     return high
 
 
-def min_deviation(trace, heard):
-    if not trace.is_auto or len(heard) < 11:
+def min_deviation(trace, heard, is_auto):
+    if not is_auto or len(heard) < 11:
         return max(trace.interval // 20, 1)
     gaps = [b - a for a, b in zip(heard, heard[1:11])]
     return max((max(gaps) - min(gaps)) // 2, 1)
 
 
-def mean_and_deviation(setting, trace, heard):
+def mean_and_deviation(setting, trace, heard, is_auto):
     guesses = [trace.interval - trace.interval // 4, trace.interval + trace.interval // 4]
     gaps = (guesses + [b - a for a, b in zip(heard, heard[1:])])[-setting.window:]
     count, total = len(gaps), sum(gaps)
     deviation = Decimal(count * sum(gap * gap for gap in gaps) - total * total).sqrt() / count
-    return Decimal(total) / count, max(deviation, min_deviation(trace, heard))
+    return Decimal(total) / count, max(deviation, min_deviation(trace, heard, is_auto))
 
 
-def timeout(setting, trace, heard):
-    mean, deviation = mean_and_deviation(setting, trace, heard)
+def timeout(setting, trace, heard, is_auto):
+    mean, deviation = mean_and_deviation(setting, trace, heard, is_auto)
     if setting.kind == "fixed":
         return math.ceil(setting.threshold)
     if setting.kind == "exponential":
@@ -135,10 +130,10 @@ def timeout(setting, trace, heard):
     return max(math.ceil(mean + deviations_to_reach(setting.threshold) * deviation), 0)
 
 
-def alarms(setting, trace, name):
+def alarms(setting, trace, name, is_auto):
     beats, found = trace.beats[name], []
     for i, following in enumerate(beats[1:] + [None]):
-        deadline = beats[i] + timeout(setting, trace, beats[:i + 1])
+        deadline = beats[i] + timeout(setting, trace, beats[:i + 1], is_auto)
         if deadline < (following or trace.end + 1):
             found.append(Alarm(beats[i], deadline, following))
     return found
@@ -154,10 +149,10 @@ def verdict(alarm, crash):
     return f"detected the crash at {crash}, with a delay of {alarm.raised - crash}"
 
 
-def check_alarms(trace, setting):
+def check_alarms(trace, setting, is_auto):
     expected = []
     for name, beats in trace.beats.items():
-        found, crash = alarms(setting, trace, name), trace.crashes.get(name)
+        found, crash = alarms(setting, trace, name, is_auto), trace.crashes.get(name)
         for alarm in found:
             ticks = f"{alarm.last_heard} {alarm.raised} {alarm.cleared or '-'}"
             expected.append(f"{name} {ticks} {verdict(alarm, crash)}")
@@ -166,16 +161,16 @@ def check_alarms(trace, setting):
         if found:
             reached.add(setting.text)
 
-    rows = replay("alarms", "-", setting.text, trace=trace).splitlines()[1:]
+    rows = replay("alarms", "-", setting.text, trace=trace, is_auto=is_auto).splitlines()[1:]
     assert [" ".join(row.split()) for row in rows] == expected, (setting.text, trace.text)
     reached.update(words for words in VERDICTS if any(words in row for row in rows))
     return expected
 
 
-def score(setting, trace):
+def score(setting, trace, is_auto):
     false_alarms, accused, missed, delays = 0, 0, 0, []
     for name in trace.beats:
-        found, crash = alarms(setting, trace, name), trace.crashes.get(name)
+        found, crash = alarms(setting, trace, name, is_auto), trace.crashes.get(name)
         healthy_until = trace.end + 1 if crash is None else crash
         for alarm in found:
             false_alarms += alarm.raised < healthy_until
@@ -228,9 +223,10 @@ def last_cells(scores, trace, allowance):
     return ["<- best" if at in best else remark(each, allowance) for at, each in enumerate(scores)]
 
 
-def check_compare(trace, settings, scores, allowance):
+def check_compare(trace, settings, scores, allowance, is_auto):
     texts = [setting.text for setting in settings]
-    lines = replay("compare", "-", *texts, "--allow", allowance, trace=trace).splitlines()
+    report = replay("compare", "-", *texts, "--allow", allowance, trace=trace, is_auto=is_auto)
+    lines = report.splitlines()
     rows, outcome = lines[4:-3], lines[-1]
     assert [row.split()[0] for row in rows] == texts
 
@@ -254,8 +250,8 @@ def check_compare(trace, settings, scores, allowance):
         reached.add(reason)
 
 
-def suspicion(setting, trace, heard, tick):
-    mean, deviation = mean_and_deviation(setting, trace, heard)
+def suspicion(setting, trace, heard, tick, is_auto):
+    mean, deviation = mean_and_deviation(setting, trace, heard, is_auto)
     silence = Decimal(tick - heard[-1])
     if setting.kind == "fixed":
         return silence
@@ -270,30 +266,31 @@ def cut_short(number):
     return f"{cut_short(number.scaleb(-number.adjusted()))}e{number.adjusted()}"
 
 
-def check_watch(trace, settings, name, first, last):
+def check_watch(trace, settings, name, first, last, is_auto):
     step = max((last - first) // 6, 1)
     table = replay("watch", "-", name, *(setting.text for setting in settings),
-                   "--from", first, "--to", last, "--step", step, trace=trace)
+                   "--from", first, "--to", last, "--step", step, trace=trace, is_auto=is_auto)
     for tick, row in zip([*range(first, last, step), last], table.splitlines()[1:-2], strict=True):
         heard = [beat for beat in trace.beats[name] if beat <= tick]
         truth = "crashed" if trace.crashes.get(name, math.inf) <= tick else "healthy"
         expected = [str(tick), str(tick - heard[-1]), truth]
         for setting in settings:
-            exact = suspicion(setting, trace, heard, tick)
+            exact = suspicion(setting, trace, heard, tick, is_auto)
             expected += [cut_short(exact)] + ["!"] * (exact >= setting.threshold)
         assert row.split() == expected, (row, expected, trace.text)
 
 
-def contenders(kind, window, trace):
+def contenders(kind, window, trace, is_auto):
     """Returns the lowest and highest candidates, and each that's the first to be rid of some false
     alarm. Any other has as many false alarms as a lower one, and is no quicker."""
     per_unit, highest = (1, math.inf) if kind == "fixed" else (1000, 10**9)
     steps = {1} if kind == "fixed" else {1, highest}
+    model = Setting("", kind, 0, window)
     for name, beats in trace.beats.items():
         for i, following in enumerate(beats[1:] + [trace.end + 1]):
             last_healthy = min(following, trace.crashes.get(name, math.inf)) - 1
             if last_healthy >= beats[i]:
-                peak = suspicion(Setting("", kind, 0, window), trace, beats[:i + 1], last_healthy)
+                peak = suspicion(model, trace, beats[:i + 1], last_healthy, is_auto)
                 steps.add(min(math.floor(peak * per_unit) + 1, highest))
     suffix = "" if window == 100 else f":{window}"
     return [read_setting(f"{kind}:{Decimal(step) / per_unit}{suffix}") for step in sorted(steps)]
@@ -319,24 +316,24 @@ def check_tuned_row(row, allowance, setting, expected, last_cell):
     assert " ".join(words[7:]) == last_cell, row
 
 
-def check_tune(trace, second):
+def check_tune(trace, second, is_auto=False):
     with open("second.trace", "w") as file:
         file.write(second.text)
     report = replay("tune", "-", "--allow", "0,1,3,20", "--window", "100,3",
-                    "--check", "second.trace", trace=trace)
+                    "--check", "second.trace", trace=trace, is_auto=is_auto)
     sections = report.split("\n\n")
     assert len(sections) == (4 if trace.crashes else 5), report
     rows, checked_rows = (iter(sections[at].splitlines()[2:]) for at in (1, -1))
 
     models = [("fixed", 100), *itertools.product(["exponential", "normal"], [3, 100])]
-    scored = [[(each, score(each, trace)) for each in contenders(*model, trace)]
+    scored = [[(each, score(each, trace, is_auto)) for each in contenders(*model, trace, is_auto)]
               for model in models]
     for allowance in [0, 1, 3, 20]:
         found = [tuned(pairs, trace, allowance) for pairs in scored]
         cells = last_cells([each for _, each in found], trace, allowance)
         for (setting, expected), last_cell in zip(found, cells):
             check_tuned_row(next(rows), allowance, setting, expected, last_cell)
-            checked = score(setting, second)
+            checked = score(setting, second, is_auto)
             check_tuned_row(next(checked_rows), allowance, setting, checked,
                             remark(checked, allowance) or "held")
     assert not [*rows, *checked_rows], report
@@ -392,7 +389,7 @@ def check_refusal(trace):
     at_fault = [trace.crash_lines[name] for name, crash in trace.crashes.items()
                 if trace.beats[name][-1] > crash + MOST_INTERVALS_LATE * trace.interval]
     try:
-        replay("compare", "-", "fixed:3", trace=trace)
+        run("compare", "-", "fixed:3", trace=trace.text)
     except subprocess.CalledProcessError as refusal:
         assert at_fault and (refusal.returncode, refusal.stdout) == (1, ""), trace.text
         assert f"line {min(at_fault)}: this machine is heard more" in refusal.stderr, trace.text
@@ -401,25 +398,25 @@ def check_refusal(trace):
         assert not at_fault, trace.text
 
 
-def check_reports(trace, must_alarm=()):
+def check_reports(trace, is_auto=False, must_alarm=()):
     """Checks `alarms`, `compare` and `watch`. Each setting in must_alarm has to raise an alarm."""
     settings = [read_setting(text) for text in SETTINGS]
     for setting in settings:
-        rows = check_alarms(trace, setting)
+        rows = check_alarms(trace, setting, is_auto)
         if setting.text in must_alarm:
             assert any(row.split()[2] != "-" for row in rows), setting.text
 
     # Each allowance is just enough for some setting, or one short.
-    scores = [score(setting, trace) for setting in settings]
+    scores = [score(setting, trace, is_auto) for setting in settings]
     counts = {each.false_alarms for each in scores}
     for allowance in sorted(counts | {max(count - 1, 0) for count in counts}):
-        check_compare(trace, settings, scores, allowance)
+        check_compare(trace, settings, scores, allowance, is_auto)
 
     # Watch a machine through the whole trace, and tick by tick around its last heartbeat.
     name, beats = next(iter(trace.beats.items()))
     around_last = max(beats[-1] - 2, beats[0]), min(beats[-1] + 4, trace.end)
     for first, last in [(beats[0], trace.end), around_last]:
-        check_watch(trace, settings, name, first, last)
+        check_watch(trace, settings, name, first, last, is_auto)
 
 
 def main():
@@ -433,11 +430,11 @@ def main():
         check_refusal(awkward_trace(seed, most_intervals_late=math.inf))
 
     # Most of these machines have enough gaps for `auto` to measure.
-    measured = [with_auto(awkward_trace(seed, most_gaps=25)) for seed in range(20)]
-    for trace in [with_auto(generated[1]), *measured]:
-        check_reports(trace)
+    measured = [awkward_trace(seed, most_gaps=25) for seed in range(20)]
+    for trace in [generated[1], *measured]:
+        check_reports(trace, is_auto=True)
     for first, second in zip(measured, measured[1:]):
-        check_tune(first, second)
+        check_tune(first, second, is_auto=True)
 
     for exponent in [*range(20, 300, 20), *range(300, 326)]:
         check_tiny_threshold(f"1e-{exponent}")
