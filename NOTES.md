@@ -23,7 +23,6 @@
 
 ## Other rules
 ### Traces
-- `interval` and `end` are each required once. Lines may come in any order, and `#` starts a comment.
 - Any Unicode space separates words, including a no-break space.
 - Names match by their bytes, so two that only look alike are two machines.
 - A tick is from 0 to 4,000,000,000,000,000, so that floating point holds it exactly.
@@ -47,8 +46,7 @@
 - `auto` is the only word that `--min-deviation` takes, so `Auto` is a wrong argument.
 
 ### Scoring
-- The allowance is a count of false alarms over the whole trace, 0 unless given. It doesn't limit
-  the time accused.
+- The allowance doesn't limit the time accused.
 - An early accusation that stands through a crash is both a false alarm and a detection with no
   delay.
 - A machine is down from the tick of its crash, so an alarm on that tick is true.

@@ -1,16 +1,27 @@
 # Heartbeat Suspicion Lab
-A silent machine may only be slow. This command replays heartbeat traces through fixed and adaptive
-failure detectors, to show the trade between noticing crashes quickly and accusing healthy machines.
+This command is for students of distributed systems. Machines send heartbeats to show that they're
+alive, and a failure detector raises an alarm when one has been silent for too long. But a silent
+machine may only be slow. The lab replays a *trace*, which is a record of heartbeats and true
+crashes, through several detectors. It shows the trade between noticing crashes quickly and accusing
+healthy machines.
 
-To build it, you need Stet, a C compiler and the GNU C library. Keep the folder suspicion.foreign
-beside the program.
+## Build it
+You need Stet, a C compiler and the GNU C library. Run these commands, and the examples below, in
+the project's top folder.
 
     stet build -o tmp/suspicion
     export PATH="$PWD/tmp:$PATH"
 
+If you move the program, keep the folder suspicion.foreign beside it.
+
 ## Try it
-Make up a practice trace, and find the quickest setting that raises at most 10 false alarms. With no
-settings named, `compare` tests 21 of its own.
+The lab's main job is to compare *settings*. A setting is a kind of detector and a threshold.
+`fixed:2000` raises an alarm after 2,000 ticks of silence, where a tick is the trace's unit of time.
+`normal:8` learns a machine's usual gaps between heartbeats, and raises an alarm when it puts the
+chance of so long a silence at one in 10^8.
+
+This example makes up a practice trace with `generate`. `compare` then reads it from `-`, which is
+standard input, and finds the quickest of six settings that raises at most 10 false alarms.
 
 ```
 $ suspicion generate | suspicion compare - fixed:1250 fixed:2000 fixed:3000 normal:2 normal:8 normal:400 --allow 10
@@ -29,10 +40,33 @@ Allowance: 10 false alarms.
 Best tested: normal:8, with 4 false alarms and a mean delay of 1329.3 ticks.
 ```
 
-"Time accused" is the share of the machines' healthy time that they spent under an alarm. The bars
-show false alarms, on a log scale, and the mean delay.
+A false alarm accuses a healthy machine, and the time accused is the share of the machines' healthy
+time that they spent under an alarm. A delay is the time from a crash to the alarm that detects it.
+The bars show false alarms, on a log scale, and the mean delay.
 
-To supply your own trace, write a file like examples/pause.trace. Times are whole ticks, in any unit.
+`--allow` gives the *allowance*, which is a count of false alarms over the whole trace, and is 0
+unless given. A setting *qualifies* if it's within the allowance and misses no crash, and the best
+is the quickest one that qualifies. If you name no settings, `compare` tests 21 of its own.
+
+## The detectors
+A detector raises an alarm when its suspicion reaches the threshold, and clears it at the next
+heartbeat. The exponential and normal detectors are *adaptive*: they learn from a machine's latest
+gaps. Their suspicion is phi, which is -log10 of the chance that a healthy machine would be silent
+for so long. So a phi of 3 means one chance in a thousand.
+
+| Setting | Suspicion |
+|-|-|
+| `fixed:TICKS` | The length of the silence. |
+| `exponential:PHI[:WINDOW]` | Phi, if gaps were exponential, with the mean of the last WINDOW gaps (100 by default). |
+| `normal:PHI[:WINDOW]` | Phi, if gaps were normal, with their mean and standard deviation. |
+
+The normal score comes from C (src/normal_tail.c), which runs in a sandbox. It uses `log1p` and
+`erfc` below the mean, and `erfc` above it. From 30 deviations on, shortly before the probability
+becomes too small to represent, it switches to a series for the probability's logarithm.
+
+## Write your own trace
+A trace is a text file like examples/pause.trace, which is shown here. Times are whole ticks, in any
+unit.
 
 ```
 interval 100   # How often a machine is meant to send a heartbeat.
@@ -46,15 +80,20 @@ beat db 50 150 250 350 450
 crash db 480
 ```
 
+`interval` and `end` are each required once. A `beat` line gives a machine's name and the ticks at
+which its heartbeats arrived. Lines may come in any order, and `#` starts a comment.
+
 A machine crashes only once, so one that's restarted needs a new name. A heartbeat may arrive up to
 ten intervals after its machine's crash, since it could have been on its way. A trace with a later
 one is refused.
 
-`end` may come anywhere, but the loss of a trace's last lines is only noticed when `end` comes last.
-`generate` puts it there, so a practice trace that has lost them is refused for having no `end`.
-A cut inside `end`'s own number is only noticed if it leaves a heartbeat or a crash after the end.
+The loss of a trace's last lines is only noticed when `end` comes last. `generate` puts it there, so
+a practice trace that has lost them is refused for having no `end`. A cut inside `end`'s own number
+is only noticed if it leaves a heartbeat or a crash after the end.
 
-`alarms` lists one setting's alarms, and `watch` shows suspicion of one machine as it rises.
+## Look closer
+### List the alarms
+`alarms` lists each alarm that one setting raises, and says whether it was right.
 
 ```
 $ suspicion alarms examples/pause.trace normal:8
@@ -62,6 +101,9 @@ machine  last heard  alarm  cleared  verdict
 web             300    489      520  false alarm
 db              450    632        -  detected the crash at 480, with a delay of 152
 ```
+
+### Watch suspicion rise
+`watch` shows each setting's suspicion of one machine as a silence goes on.
 
 ```
 $ suspicion watch examples/pause.trace db fixed:250 exponential:1 normal:8 --step 100
@@ -76,12 +118,10 @@ $ suspicion watch examples/pause.trace db fixed:250 exponential:1 normal:8 --ste
 A ! marks suspicion that has reached its threshold.
 ```
 
+### Tune the thresholds
 `tune` finds each detector's quickest threshold for each allowance: a whole number of ticks for
 fixed, and a multiple of 0.001 up to 1,000,000 for the others. `--window 10,100` tries more windows,
 and `--check` scores the settings that were found on a second trace.
-
-In `--allow` and `--window`, a comma always separates items, so `2,500` is 2 and 500. An item with a
-leading zero is refused, as in `1,000`.
 
 ```
 $ suspicion generate > monday.trace
@@ -116,26 +156,10 @@ Monday's longest healthy silence. That silence was a matter of luck, and a secon
 kind and length is about as likely as not to have a longer one. So a setting that you mean to keep
 needs a higher threshold than the tuned one, and pays for that in delay.
 
-Each command has `--help`. It exits with 1 for a mistake in a trace, 2 for a wrong argument or a
-file that can't be read, and 3 if its report, trace or help couldn't be written. A closed pipe ends
-it quietly with 141. An option that takes a value is a wrong argument if it's given twice.
+In `--allow` and `--window`, a comma always separates items, so `2,500` is 2 and 500. An item with a
+leading zero is refused, as in `1,000`.
 
-## The detectors
-A detector raises an alarm when its suspicion reaches the threshold, and clears it at the next
-heartbeat. For the adaptive ones, suspicion is phi, which is -log10 of the chance that a healthy
-machine would be silent for so long. So a phi of 3 means one chance in a thousand.
-
-| Setting | Suspicion |
-|-|-|
-| `fixed:TICKS` | The length of the silence. |
-| `exponential:PHI[:WINDOW]` | Phi, if gaps were exponential, with the mean of the last WINDOW gaps (100 by default). |
-| `normal:PHI[:WINDOW]` | Phi, if gaps were normal, with their mean and standard deviation. |
-
-The normal score comes from C (src/normal_tail.c), which runs in a sandbox. It uses `log1p` and
-`erfc` below the mean, and `erfc` above it. From 30 deviations on, shortly before the probability
-becomes too small to represent, it switches to a series for the probability's logarithm.
-
-### The minimum deviation
+### Set the minimum deviation
 A normal detector never assumes a deviation below `--min-deviation`, which by default is a twentieth
 of the interval. One number can't suit both calm and noisy machines, so `compare`, `tune`, `alarms`
 and `watch` also take `--min-deviation auto`. Each machine then gets half the range of its own first
@@ -161,6 +185,11 @@ eleventh heartbeat, and keeps it if that never comes.
 
 **A pause among a machine's first ten gaps makes it slow to be suspected** for the rest of the
 trace, since it's only measured once.
+
+## Help and exit codes
+Each command has `--help`. It exits with 1 for a mistake in a trace, 2 for a wrong argument or a
+file that can't be read, and 3 if its report, trace or help couldn't be written. A closed pipe ends
+it quietly with 141. An option that takes a value is a wrong argument if it's given twice.
 
 ## What's proved, and what's only tested
 ### Proved
