@@ -46,7 +46,6 @@
 - `auto` is the only word that `--min-deviation` takes, so `Auto` is a wrong argument.
 
 ### Scoring
-- The allowance doesn't limit the time accused.
 - An early accusation that stands through a crash is both a false alarm and a detection with no
   delay.
 - A machine is down from the tick of its crash, so an alarm on that tick is true.

@@ -191,6 +191,16 @@ Each command has `--help`. It exits with 1 for a mistake in a trace, 2 for a wro
 file that can't be read, and 3 if its report, trace or help couldn't be written. A closed pipe ends
 it quietly with 141. An option that takes a value is a wrong argument if it's given twice.
 
+## Limits
+- A machine's name is one word and a tick has no spaces, so `beat node 1 100` is the machine `node`,
+  heard at ticks 1 and 100.
+- A calm start can make `auto` jumpier than the default.
+- The allowance doesn't limit the time accused, so even the best setting may accuse a healthy
+  machine for a long time.
+- "held" says nothing about detection if nothing crashed in the check trace.
+- Very long tables are slow. `watch` took about a minute for 600,001 rows of one normal setting, and
+  `tune` took half a minute for 101 allowances on a day of 100 machines.
+
 ## What's proved, and what's only tested
 ### Proved
 These hold for any trace and setting, whenever the program gives an answer. They assume that the C
