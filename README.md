@@ -202,44 +202,46 @@ it quietly with 141. An option that takes a value is a wrong argument if it's gi
   `tune` took half a minute for 101 allowances on a day of 100 machines.
 
 ## What's proved, and what's only tested
-### Proved
-These hold for any trace and setting, whenever the program gives an answer. They assume that the C
-code gives an input the same answer each time, and not that its answers are right or in order.
-- **No heartbeats long after a crash.** No trace is scored in which a machine is heard more than ten
-  intervals after its crash. That exactly ten is accepted, and which line is named, are only tested.
-- **No future.** Suspicion at a tick comes from the heartbeats up to that tick alone, both for the
-  alarms and for each reading that `watch` takes. If two machines' heartbeats have been the same so
-  far, so have their alarms.
-- **No crash times.** Besides its setting, a detector is told only the interval and
-  `--min-deviation`, and it hears a machine's heartbeats just as they were read, up to the trace's
-  end. `tune` does use the whole trace, crashes included, to choose the setting.
-- **Suspicion never falls** from one tick to a later one, unless a heartbeat arrives.
-- **Alarms.** A machine is under an alarm exactly when suspicion is at or above the threshold. The
-  alarm is dated to the first such tick of its silence, and cleared by the next heartbeat. No silence
-  has two.
-- **Scores.** An alarm counts as false exactly when it's raised while its machine is healthy. Each
-  crash is missed, or else detected by an alarm that's never cleared, and the total delay is measured
-  to those alarms. So a setting with no false alarms never suspects a healthy machine, and one with
-  no misses suspects every crashed machine at the end.
-- **The best setting.** A setting *qualifies* if it's within the allowance and misses no crash.
-  `compare` scores each setting that you name. If a machine crashed and any setting qualifies, it
-  recommends the one of those with the least delay. A tie goes to fewer false alarms, and then to the
-  earlier one.
-- **Tuned settings.** For each row, `tune` finds the quickest threshold that qualifies. A tie goes to
+The proofs hold for any trace and setting, whenever the program gives an answer. They assume that the
+C code gives an input the same answer each time, and not that its answers are right or in order.
+`stet prove --thorough` checks them, and `stet test --thorough --scripts` runs the tests.
+
+### The three promises
+SPEC.md makes three promises, and each is proved.
+1. **A detector never sees future heartbeats or the true crash times.** Besides its setting, it's
+   told only the interval and `--min-deviation`, and it hears a machine's heartbeats just as they
+   were read. Its suspicion at a tick comes from the heartbeats up to that tick alone, both for the
+   alarms and for `watch`. If two machines' heartbeats have been the same so far, so have their
+   alarms. `compare` and `tune` do use the whole trace, crashes included, to choose among settings.
+2. **Suspicion never falls during an unbroken silence,** even when probabilities become too small to
+   represent.
+3. **Each alarm is dated to the first whole tick that reaches its threshold.** The next heartbeat
+   clears it, and no silence has two. A machine is under an alarm exactly when suspicion is at or
+   above the threshold.
+
+### Also proved
+- **Scores are counted fairly.** An alarm counts as false exactly when it's raised while its machine
+  is healthy. Each crash is missed, or else detected by an alarm that's never cleared, and the total
+  delay is measured to those alarms. So a setting with no false alarms never suspects a healthy
+  machine, and one with no misses suspects every crashed machine at the end.
+- **The best setting is the quickest that qualifies.** `compare` scores each setting that you name,
+  and recommends the best whenever a machine crashed and any of them qualifies. A tie goes to fewer
+  false alarms, and then to the earlier setting. `compare` and `tune` both choose the row to mark by
+  that rule.
+- **`tune` finds the quickest threshold that qualifies** for each row, among the multiples of 0.001
+  up to 1,000,000 or, for fixed, the whole numbers up to one past the largest tick. A tie goes to
   fewer false alarms, and then to the lower threshold. If nothing crashed or none qualifies, it finds
-  the lowest within the allowance, or the highest if none is within it. It chooses among the
-  multiples of 0.001 up to 1,000,000 or, for fixed, the whole numbers up to one past the largest
-  tick. A row that's marked best is so by `compare`'s rule.
-- **Tuned scores.** Each row, in either table, is scored as `compare` would score its setting on that
-  trace. The check scores the settings that were found on the first trace. It never changes them, or
-  which is marked best.
-- **The window.** An adaptive detector learns every gap, and keeps the latest ones, as many as its
-  setting says. The running sums behind its mean and deviation are always those of these gaps.
-- **The minimum deviation.** With `auto`, a machine has the default until its eleventh heartbeat.
-  From then on it has half the range of its first ten gaps, rounded down and at least 1. Without
-  `auto`, it has the given number or the default throughout. No other machine's heartbeats change
-  that number, and it never affects a fixed or exponential detector's suspicion. That a normal
-  detector really keeps to this minimum is only tested.
+  the lowest within the allowance, or the highest if none is within it.
+- **`tune` scores each row as `compare` would,** in either table. The check scores the settings that
+  were found on the first trace. It never changes them, or which is marked best.
+- **An adaptive detector learns every gap,** and keeps the latest ones, as many as its window holds.
+  The running sums behind its mean and deviation are always those of these gaps.
+- **A machine's minimum deviation is its own.** With `auto`, it's the default until the machine's
+  eleventh heartbeat, and then half the range of its first ten gaps. Without `auto`, it's the given
+  number or the default throughout. It never affects a fixed or exponential detector's suspicion.
+  That a normal detector really keeps to this minimum is only tested.
+- **No trace is scored in which a machine is heard more than ten intervals after its crash.** That
+  exactly ten is accepted, and which line is named, are only tested.
 
 ### Where the proofs stop
 They start once a trace's lines have been read, and end before the tables and their marks are printed.
@@ -256,21 +258,21 @@ deviation that it uses are in range, and that no sum overflows. If a check faile
 a panic.
 
 ### Only tested
-- **The formulas,** and the two gaps that a detector starts from. Whole replays are compared with a
-  detector that's asked at every tick.
-- **The worst delay and the time accused,** and that `alarms` and `watch` use the settings and the
-  machine that you name.
-- **What's printed.** test/reference.py works out each row of `alarms` and `watch`, and `compare`'s
-  counts, time accused, delays and best setting, in 60-digit decimals. Its thresholds run from 1e-20
-  to a million, on both sides of the switch of formulas and of the underflow. It also checks
-  that `alarms` lists every alarm with the right verdict, and that `watch` puts each reading in the
-  right row and column. For thresholds down to 1e-307, it checks an alarm's tick.
-- **`tune`'s tables.** That covers which kinds and windows get a row, their order and remarks,
-  whether any is marked best, and that a printed setting reads back as the one that was scored. The
-  reference works out both tables without a binary search.
+- **The formulas,** and the two gaps that a detector starts from, are tested by comparing whole
+  replays with a detector that's asked at every tick.
+- **The worst delay and the time accused** are only tested. So is the rule that `alarms` and `watch`
+  use the settings and the machine that you name.
+- **What's printed** is compared with test/reference.py, which works in 60-digit decimals. It works
+  out every row of `alarms` and `watch`, and `compare`'s counts, time accused, delays and best
+  setting. Its thresholds run from 1e-20 to a million, on both sides of the switch of formulas and
+  of the underflow. For thresholds down to 1e-307, it checks an alarm's tick.
+- **`tune`'s tables** are worked out by the same reference, without a binary search. The tests cover
+  which kinds and windows get a row, their order, their marks and remarks, and that a printed setting
+  reads back as the one that was scored.
 - **Printed suspicion never falls,** and is never overstated. That's tried on drawn values, and
   float by float where a digit turns or the form changes to an exponent.
 - **Practice traces** are accepted whole, and refused once they've lost their last line.
-- **Line endings.** Any mix of LF, CR LF and CR gives the same trace, or the same line in a message.
-- Reading traces, settings, lists and `--min-deviation`, the default settings, generating traces,
-  the chart's bars, repeated options, the help and the exit codes.
+- **Line endings** make no difference. Any mix of LF, CR LF and CR gives the same trace, or the same
+  line in a message.
+- **The other tests** cover reading traces, settings, lists and `--min-deviation`, the default
+  settings, generating traces, the chart's bars, repeated options, the help and the exit codes.
