@@ -1,6 +1,6 @@
 // A detector turns lateness into suspicion, and has a threshold at which it raises an alarm.
 import ./curve { Answers, Finite, library_gave }
-import ./forecast { Forecast, Forecaster, Model, Briefing, Window }
+import ./forecast { Briefing, Forecast, Forecaster, Model, Window }
 import ./trace { Tick }
 
 // Just below this range floats start to lose digits, and an alarm could be dated many ticks wrong.

@@ -6,7 +6,7 @@ import ./alarm_report
 import ./comparison
 import ./curve { Answers, library_gave }
 import ./detector { Detector, Setting, default_window }
-import ./forecast { MinDeviation, Briefing }
+import ./forecast { Briefing, MinDeviation }
 import ./judge
 import ./number_lists { Allowances, Windows }
 import ./playback { Playback }

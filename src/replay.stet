@@ -3,7 +3,7 @@ part proofs/replay, theorems/min_deviation, theorems/no_future
 
 import ./curve { Answers }
 import ./detector { Detector, suspicion_of }
-import ./forecast { Forecast, Forecaster, Model, Briefing, is_half_the_range, lateness_never_falls }
+import ./forecast { Briefing, Forecast, Forecaster, Model, is_half_the_range, lateness_never_falls }
 import ./trace { Beats, Period, Tick, max_tick }
 
 // The ticks from one heartbeat up to the next. A heartbeat is heard before its tick is judged.

@@ -1,5 +1,5 @@
 import ./detector { detector_for }
-import ./forecast { MinDeviation, Model, Briefing }
+import ./forecast { Briefing, MinDeviation, Model }
 import ./normal_tail { NormalTail }
 import ./playback { Playback }
 

@@ -7,7 +7,7 @@ part proofs/search
 
 import ./curve { Answers, library_gave }
 import ./detector { Detector, Setting }
-import ./forecast { Forecaster, Model, Briefing }
+import ./forecast { Briefing, Forecaster, Model }
 import ./judge { Score }
 import ./outline { Outline, is_no_higher }
 import ./ranking { Allowance }

@@ -1,7 +1,7 @@
 // Finds each model's quickest setting for each allowance, and tries those on a second trace.
 import ./curve { Answers, library_gave }
 import ./detector { Detector }
-import ./forecast { Forecaster, Model, Briefing, Window }
+import ./forecast { Briefing, Forecaster, Model, Window }
 import ./judge { Score }
 import ./ranking { Allowance, qualifies }
 import ./search { Search, Step, is_candidate, is_no_worse, outcome_of }
