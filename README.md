@@ -237,9 +237,9 @@ SPEC.md makes three promises, and each is proved.
 - **An adaptive detector learns every gap,** and keeps the latest ones, as many as its window holds.
   The running sums behind its mean and deviation are always those of these gaps.
 - **A machine's minimum deviation is its own.** With `auto`, it's the default until the machine's
-  eleventh heartbeat, and then half the range of its first ten gaps. Without `auto`, it's the given
-  number or the default throughout. It never affects a fixed or exponential detector's suspicion.
-  That a normal detector really keeps to this minimum is only tested.
+  eleventh heartbeat, and then half the range of its first ten gaps, rounded down and at least 1.
+  Without `auto`, it's the given number or the default throughout. It never affects a fixed or
+  exponential detector's suspicion. That a normal detector really keeps to it is only tested.
 - **No trace is scored in which a machine is heard more than ten intervals after its crash.** That
   exactly ten is accepted, and which line is named, are only tested.
 
